@@ -46,7 +46,9 @@ pub fn cheapest_cover(apps: [App], prices: Prices) -> List<Product> {
   }
 
   prove every other: List<Product> {
-    if covers(other, apps) { any tried in choices { other.has(tried) } }
+    if covers(other, apps) {
+      any tried in choices { other.has(tried) }
+    }
   }
 
   best
