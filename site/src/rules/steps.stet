@@ -1,0 +1,121 @@
+// Turns a cover into dated steps: which seats to renew or cancel, and when to buy the new ones.
+import ./catalog { App, Price, Prices, Product, includes }
+import ./cover { cost, covers }
+import ./machine { DaysAhead, Seat }
+
+pub table Action | label: Str {
+  cancel         | "Cancel"
+  buy            | "Buy"
+  renew          | "Renew"
+}
+
+pub data Step { action: Action, product: Product, day: DaysAhead, price: Price }
+
+// What's paid on the step's day if every seat is simply renewed.
+pub fn Step.current_cost(self) -> Int {
+  if @action == :buy { 0 } else { @price }
+}
+
+// What's paid on the step's day if the advice is followed.
+pub fn Step.advised_cost(self) -> Int {
+  if @action == :cancel { 0 } else { @price }
+}
+
+pub fn Step.saving(self) -> Int { @current_cost() - @advised_cost() }
+
+// Whether the machine may run the application on that day, once the steps are taken.
+pub spec fn is_licensed(steps: [Step], app: App, day: Int) -> Bool {
+  any step in steps { includes(step.product, app) and is_in_force(step, day) }
+}
+
+spec fn is_in_force(step: Step, day: Int) -> Bool {
+  match step.action {
+    :renew => true
+    :cancel => day < step.day
+    :buy => day >= step.day
+  }
+}
+
+pub spec fn saved_by(steps: [Step], day: Int) -> Int {
+  steps.sum(step => if step.day <= day { step.saving() } else { 0 })
+}
+
+pub spec fn due_by(seats: [Seat], prices: Prices, day: Int) -> Int {
+  seats.sum(seat => if seat.renewal <= day { prices.price(seat.product) } else { 0 })
+}
+
+pub fn steps_to(cover: [Product], seats: [Seat], used: [App], prices: Prices) -> List<Step> {
+  proved require covers(cover, used)
+  claim result.sum(step => step.current_cost()) == seats.sum(seat => prices.price(seat.product))
+  claim result.sum(step => step.advised_cost()) == cost(cover, prices)
+  claim every day: DaysAhead { saved_by(result, day) <= due_by(seats, prices, day) }
+  claim every app in used {
+    every day: DaysAhead { is_licensed(result, app, day) }
+  }
+
+  (renewals, missing) = decide_renewals(cover, seats, prices)
+  purchases = missing.map(product => purchase(product, renewals, used, prices))
+  prove every day: DaysAhead { saved_by(purchases, day) <= 0 }
+  renewals + purchases
+}
+
+// Renews each seat that the cover has a place for, and cancels the rest, including a second seat
+// of the same product. Also returns the part of the cover that no seat fills.
+fn decide_renewals(cover: [Product], seats: [Seat], prices: Prices) -> (List<Step>, List<Product>) {
+  claim result.0.sum(step => step.current_cost()) == seats.sum(seat => prices.price(seat.product))
+  claim result.0.sum(step => step.advised_cost()) + cost(result.1, prices) == cost(cover, prices)
+  claim every day: DaysAhead { saved_by(result.0, day) <= due_by(seats, prices, day) }
+  claim every product in cover { result.1.has(product) or renews(result.0, product) }
+
+  var renewals = List<Step>(), missing: List<Product> = cover
+  for done, seat in seats {
+    invariant renewals.sum(step => step.advised_cost()) + cost(missing, prices)
+      == cost(cover, prices)
+    invariant every day: DaysAhead {
+      saved_by(renewals, day) <= due_by(seats[..done], prices, day)
+    }
+
+    invariant every product in cover { missing.has(product) or renews(renewals, product) }
+
+    var action = Action.cancel
+    if missing.find(seat.product) is some(at) {
+      missing.remove(at)
+      action = :renew
+    }
+
+    price = prices.price(seat.product)
+    renewals.push(Step { action, product: seat.product, day: seat.renewal, price })
+  }
+
+  (renewals, missing)
+}
+
+spec fn renews(steps: [Step], product: Product) -> Bool {
+  any step in steps { step.action == :renew and step.product == product }
+}
+
+// A new seat is bought on the first day that one of its applications would have no license.
+fn purchase(product: Product, renewals: [Step], used: [App], prices: Prices) -> Step {
+  claim result.action == :buy
+    and result.product == product
+    and result.price == prices.price(product)
+  claim every app in used {
+    every day in 0..result.day {
+      if includes(product, app) { is_licensed(renewals, app, day) }
+    }
+  }
+
+  lapses = used.filter(app => includes(product, app)).filter_map(app => lapse_day(app, renewals))
+  Step { action: :buy, product, day: lapses.min() else 0, price: prices.price(product) }
+}
+
+// Returns none if a renewed seat keeps the application licensed, and today if it has no seat.
+fn lapse_day(app: App, renewals: [Step]) -> DaysAhead? {
+  claim every day: DaysAhead {
+    if result is none or day < (result else 0) { is_licensed(renewals, app, day) }
+  }
+
+  held = renewals.filter(step => includes(step.product, app))
+  if held.any(step => step.action == :renew) { return none }
+  held.filter(step => step.action == :cancel).map(step => step.day).max() else 0
+}

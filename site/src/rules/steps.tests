@@ -1,0 +1,42 @@
+import ./catalog { App, Prices, Product }
+import ./machine { Seat }
+
+fn described(cover: [Product], seats: [(Product, Int)], used: [App]) -> List<Text> {
+  if not covers(cover, used) { panic("the test's cover leaves something out") }
+  held = seats.map(((product, renewal)) => Seat { product, renewal })
+  steps_to(cover, held, used, Prices {})
+    .map(step => "{step.action.name} {step.product.name} on {step.day}: {step.saving()}")
+}
+
+test "a seat is canceled on its own renewal day" {
+  expect described([:quill], [(:quill, 30), (:reel, 200)], [:quill])
+    == ["renew quill on 30: 0", "cancel reel on 200: 320"]
+}
+
+test "a bundle is bought when the first of the seats that it replaces runs out" {
+  expect described([:office_suite], [(:tally, 150), (:quill, 40)], [:quill, :tally])
+    == ["cancel tally on 150: 110", "cancel quill on 40: 90", "buy office_suite on 40: -180"]
+}
+
+test "an application that has two seats is licensed until the later one runs out" {
+  steps = described([:tally], [(:office_suite, 20), (:planner_pack, 90)], [:tally])
+  expect steps.last() == "buy tally on 90: -110"
+}
+
+test "an application that a renewed seat includes doesn't hurry a purchase" {
+  steps = described(
+    [:office_suite, :pitch_kit],
+    [(:office_suite, 10), (:flowline, 80), (:stencil, 120)],
+    [:quill, :tally, :podium, :flowline, :stencil],
+  )
+  expect steps.last() == "buy pitch_kit on 80: -340"
+}
+
+test "an application that's used without a seat is bought today" {
+  expect described([:lumen], [], [:lumen]) == ["buy lumen on 0: -260"]
+}
+
+test "a second seat of the same product is canceled" {
+  expect described([:quill], [(:quill, 30), (:quill, 60)], [:quill])
+    == ["renew quill on 30: 0", "cancel quill on 60: 90"]
+}
