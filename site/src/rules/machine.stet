@@ -52,6 +52,8 @@ pub data Machine {
 
 pub fn Machine.is_reporting(self) -> Bool { @last_report <= longest_silence }
 
+pub fn Machine.products(self) -> List<Product> { @seats.map(seat => seat.product) }
+
 // The applications come in the catalog's order, so that equal combinations are equal lists.
 pub fn Machine.used_apps(self, period: DaysAgo) -> List<App> {
   claim every app: App { result.has(app) == @launched(app, period) }

@@ -1,0 +1,89 @@
+// The recommendation for one machine. The brief's three rules are claimed here, on `advise`.
+import ./catalog { App, Prices, Product, includes }
+import ./cover { cheapest_cover, cost, covers, nothing_is_cheaper }
+import ./machine { DaysAgo, DaysAhead, Machine }
+import ./steps { Step, due_by, is_licensed, saved_by, steps_to }
+
+pub table Verdict | label: Str   | meaning: Str {
+  trim            | "Trim"       | "It has seats that it doesn't need."
+  switch          | "Switch"     | "Other licenses would cover its use for less."
+  unlicensed      | "Unlicensed" | "It uses an application that it has no seat for."
+  keep            | "Keep"       | "It already has the cheapest cover."
+  unknown         | "Unknown"    | "It has stopped reporting, so its seats are left as they are."
+}
+
+// Only `advise` can make one of these, so every figure on the page comes through its claims.
+pub type Advice {
+  pub readonly machine: Machine,
+  pub readonly verdict: Verdict,
+  // This is empty for an unknown machine, whose cover is just the seats that it holds.
+  pub readonly used: List<App>,
+  pub readonly cover: List<Product>,
+  pub readonly steps: List<Step>,
+}
+
+// These three are for a year, in which each seat comes up for renewal once.
+pub fn Advice.current_cost(self) -> Int { @steps.sum(step => step.current_cost()) }
+pub fn Advice.advised_cost(self) -> Int { @steps.sum(step => step.advised_cost()) }
+pub fn Advice.saving(self) -> Int { @current_cost() - @advised_cost() }
+
+pub fn advise(machine: Machine, period: DaysAgo, prices: Prices) -> Advice {
+  claim result.machine == machine
+  claim result.current_cost() == machine.seats.sum(seat => prices.price(seat.product))
+  claim result.advised_cost() == cost(result.cover, prices)
+
+  // A machine that has stopped reporting is unknown, and nothing about it changes.
+  spec is_silent = machine.last_report > 14
+  claim (result.verdict == :unknown) == is_silent
+  claim if is_silent {
+    result.saving() == 0 and every step in result.steps { step.action == :renew }
+  }
+
+  // The cover includes whatever was launched within the period, and no cover is cheaper.
+  claim is_silent or every app: App { result.used.has(app) == machine.launched(app, period) }
+  claim every app in result.used {
+    any product in result.cover { includes(product, app) }
+  }
+
+  claim is_silent or nothing_is_cheaper(result.cover, result.used, prices)
+
+  // By any day, no more has been saved than the price of the seats that have come up for renewal.
+  claim every day: DaysAhead {
+    saved_by(result.steps, day) <= due_by(machine.seats, prices, day)
+  }
+
+  // Nobody loses an application that they use, even for a day while their seats change over.
+  claim every app in result.used {
+    every day: DaysAhead { is_licensed(result.steps, app, day) }
+  }
+
+  // A machine that's fully licensed is never told to pay more.
+  claim if covers(machine.products(), result.used) { result.saving() >= 0 }
+
+  if not machine.is_reporting() { return leave_alone(machine, prices) }
+
+  used = machine.used_apps(period)
+  held = machine.products()
+  cheapest = cheapest_cover(used, prices)
+  verdict = judge(held, cheapest, used, prices)
+  cover = if verdict == :keep { held } else { cheapest }
+  Advice { machine, verdict, steps: steps_to(cover, machine.seats, used, prices), used, cover }
+}
+
+// In a tie, the seats that the machine holds win, since a change that saves nothing is only work.
+fn judge(held: [Product], cheapest: [Product], used: [App], prices: Prices) -> Verdict {
+  if not covers(held, used) { return :unlicensed }
+  if prices.total(held) <= prices.total(cheapest) { return :keep }
+  if cheapest.all(product => held.has(product)) { :trim } else { :switch }
+}
+
+fn leave_alone(machine: Machine, prices: Prices) -> Advice {
+  steps = machine.seats.map(seat => Step {
+    action: :renew,
+    product: seat.product,
+    day: seat.renewal,
+    price: prices.price(seat.product),
+  })
+
+  Advice { machine, verdict: :unknown, used: [], cover: machine.products(), steps }
+}

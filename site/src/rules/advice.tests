@@ -1,0 +1,75 @@
+import ./catalog { App, Prices, Product, includes }
+import ./machine { Install, Machine, Seat }
+
+fn machine_with(products: [Product], last_uses: [(App, Int)], last_report: Int = 0) -> Machine {
+  Machine {
+    name: "WS-1",
+    owner: "Ann",
+    department: :sales,
+    last_report,
+    installs: last_uses.map(((app, days)) => Install(app, [days])),
+    seats: products.map(product => Seat { product, renewal: 50 }),
+  }
+}
+
+fn outcome(
+  machine: Machine,
+  period: Int = 90,
+  prices: Prices = Prices {},
+) -> (Verdict, List<Product>, Int) {
+  advice = advise(machine, period, prices)
+  (advice.verdict, advice.cover, advice.saving())
+}
+
+test "an idle seat is trimmed, unless the period reaches back to its last use" {
+  machine = machine_with([:quill, :reel], [(:quill, 1), (:reel, 120)])
+  expect outcome(machine) == (:trim, [:quill], 320)
+  expect outcome(machine, period: 120) == (:keep, [:quill, :reel], 0)
+}
+
+test "a machine that uses nothing gives up every seat" {
+  expect outcome(machine_with([:all_access], [])) == (:trim, [], 990)
+}
+
+test "a bundle gives way to a single license, and single licenses to a bundle" {
+  expect outcome(machine_with([:studio_suite], [(:lumen, 5)])) == (:switch, [:lumen], 330)
+  expect outcome(machine_with([:quill, :tally], [(:quill, 0), (:tally, 0)]))
+    == (:switch, [:office_suite], 20)
+}
+
+test "use without a seat is covered, though that costs more" {
+  expect outcome(machine_with([:quill], [(:quill, 0), (:reel, 9)]))
+    == (:unlicensed, [:quill, :reel], -320)
+}
+
+test "a silent machine keeps every seat" {
+  machine = machine_with([:all_access, :quill], [(:quill, 20)], last_report: 15)
+  expect outcome(machine) == (:unknown, [:all_access, :quill], 0)
+}
+
+test "a tie changes nothing, whichever side of it the machine is on" {
+  var prices = Prices {}
+  prices.quotes[:office_suite] = 200
+  last_uses = [(App.quill, 0), (App.tally, 0)]
+  expect outcome(machine_with([:quill, :tally], last_uses), prices: prices)
+    == (:keep, [:quill, :tally], 0)
+  expect outcome(machine_with([:office_suite], last_uses), prices: prices)
+    == (:keep, [:office_suite], 0)
+}
+
+test "the steps are what the verdict says" (machine: Machine, period: u8, prices: Prices) {
+  advice = advise(machine, period, prices)
+  cancels = advice.steps.any(step => step.action == :cancel)
+  buys = advice.steps.any(step => step.action == :buy)
+  match advice.verdict {
+    :keep | :unknown => expect not cancels and not buys
+    :trim => expect cancels and not buys and advice.saving() > 0
+    :switch => expect cancels and buys and advice.saving() > 0
+    :unlicensed => expect advice.steps.any(step => step.action == :buy and step.day == 0)
+  }
+}
+
+test "each seat is renewed or canceled on its own day" (machine: Machine, period: u8) {
+  decided = advise(machine, period, Prices {}).steps.filter(step => step.action != :buy)
+  expect decided.map(step => Seat { product: step.product, renewal: step.day }) == machine.seats
+}
