@@ -1,0 +1,59 @@
+// Adds up the advice for many machines, as a whole and by renewal day.
+import ./advice { Advice }
+import ./catalog { Product }
+import ./machine { DaysAhead }
+import ./steps { Action, Step, saved_by }
+
+// Any group of steps, such as those for one product or on one day.
+pub data Bill { steps: List<Step> }
+
+pub fn Bill.of(fleet: [Advice]) -> Bill {
+  claim result.current_cost() == fleet.sum(advice => advice.current_cost())
+  claim result.advised_cost() == fleet.sum(advice => advice.advised_cost())
+
+  Bill { steps: fleet.flat_map(advice => advice.steps) }
+}
+
+pub fn Bill.current_cost(self) -> Int { @steps.sum(step => step.current_cost()) }
+pub fn Bill.advised_cost(self) -> Int { @steps.sum(step => step.advised_cost()) }
+
+pub fn Bill.saving(self) -> Int {
+  claim result == @current_cost() - @advised_cost()
+
+  @steps.sum(step => step.saving())
+}
+
+pub fn Bill.seats(self, action: Action) -> Int { @steps.count(step => step.action == action) }
+
+pub fn Bill.for_product(self, product: Product) -> Bill {
+  Bill { steps: @steps.filter(step => step.product == product) }
+}
+
+pub data Renewal { key day: DaysAhead, bill: Bill, saved_so_far: Int }
+
+pub fn Bill.by_day(self) -> List<Renewal> {
+  // Every step is under its own day, and each day is listed once, in order.
+  claim every step in @steps {
+    any renewal in result { renewal.day == step.day }
+  }
+
+  claim every at in 1..result.size { result[at - 1].day < result[at].day }
+  claim every renewal in result {
+    renewal.bill.steps == @steps.filter(step => step.day == renewal.day)
+  }
+
+  claim every renewal in result { renewal.saved_so_far == saved_by(@steps, renewal.day) }
+
+  @days().map(day => Renewal {
+    day,
+    bill: Bill { steps: @steps.filter(step => step.day == day) },
+    saved_so_far: @steps.filter(step => step.day <= day).sum(step => step.saving()),
+  })
+}
+
+fn Bill.days(self) -> List<DaysAhead> {
+  claim every step in @steps { result.has(step.day) }
+  claim every at in 1..result.size { result[at - 1] < result[at] }
+
+  Set.of(@steps.map(step => step.day)).keys().sorted()
+}

@@ -1,0 +1,24 @@
+import ./steps { Step }
+
+const bill = Bill {
+  steps: [
+    Step { action: :cancel, product: :tally, day: 150, price: 110 },
+    Step { action: :renew, product: :reel, day: 150, price: 320 },
+    Step { action: :cancel, product: :quill, day: 40, price: 90 },
+    Step { action: :buy, product: :office_suite, day: 40, price: 180 },
+    Step { action: :cancel, product: :reel, day: 200, price: 320 },
+  ],
+}
+
+test "savings are totaled by day, and a day on which a bundle is bought may cost more" {
+  expect bill.by_day().map(it => (it.day, it.bill.saving(), it.saved_so_far))
+    == [(40, -90, -90), (150, 110, 20), (200, 320, 340)]
+  expect (bill.current_cost(), bill.advised_cost(), bill.saving()) == (840, 500, 340)
+}
+
+test "a product's bill has only its own seats" {
+  reel = bill.for_product(:reel)
+  expect (reel.seats(:renew), reel.seats(:cancel), reel.seats(:buy)) == (1, 1, 0)
+}
+
+test "no machines have no renewals" { expect Bill.of([]).by_day() == [] }
