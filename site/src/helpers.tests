@@ -1,0 +1,14 @@
+import test_tabs { BrowserTab, css, open_tab }
+
+// Opens the seven machines of offices/example.stet, whose figures the tests work out by hand.
+pub fn open_example() -> BrowserTab {
+  tab = open_tab("/")
+  tab.click("Small example")
+  tab
+}
+
+pub fn choose_period(tab: BrowserTab, days: Int) {
+  tab.click(css("#periods b", text: "{days} days"))
+}
+
+pub fn headline(tab: BrowserTab) -> Text { tab.texts(css("#total")).join("") }

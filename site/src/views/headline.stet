@@ -1,0 +1,52 @@
+// The total saving, and the choice of period that it rests on.
+import ../rules/totals { Bill }
+import ../state/office { Period }
+import ./words { dollars }
+
+pub view Headline() {
+  live bill = Bill.of(office.advice)
+  live saving = @bill.saving()
+  live unknown = office.advice.filter(advice => advice.verdict == :unknown)
+
+  <section class="headline" aria-label="Summary">
+    <div>
+      <h2 id="total">
+        if @saving > 0 {
+          "Stop paying " <strong>{dollars(@saving)}</strong> " a year"
+        } else if @saving < 0 {
+          "Budget " <strong class="extra">{dollars(-@saving)}</strong> " more a year"
+        } else {
+          "Nothing to save here"
+        }
+      </h2>
+      <dl id="figures">
+        <div><dt>"If all seats renew"</dt><dd>{dollars(@bill.current_cost())}</dd></div>
+        <div><dt>"As recommended"</dt><dd>{dollars(@bill.advised_cost())}</dd></div>
+        <div>
+          <dt>"Left on {@unknown.size.with_noun("unknown machine", "unknown machines")}"</dt>
+          <dd>{dollars(Bill.of(@unknown).current_cost())}</dd>
+        </div>
+      </dl>
+    </div>
+    <PeriodPicker/>
+  </section>
+}
+
+view PeriodPicker() {
+  <div class="picker">
+    <p id="period-label">"Keep whatever was launched in the last…"</p>
+    <div id="periods" role="group" aria-labelledby="period-label">
+      for period in Period.all {
+        <button
+          class="plain"
+          aria-pressed={period == office.period}
+          on.click={office.choose_period(period)}
+        >
+          <b>"{period.days} days"</b>
+          <small>{dollars(Bill.of(office.advice_by_period[Int(period)]).saving())}</small>
+        </button>
+      }
+    </div>
+    <small>"Under each is its yearly saving. A longer period protects rare use."</small>
+  </div>
+}
