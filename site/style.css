@@ -21,3 +21,39 @@ html, body { background: var(--paper); font-variant-numeric: tabular-nums }
 .masthead hgroup { flex: 1 1 17rem }
 .masthead h1 { margin: 0; font-size: 1.15rem }
 .masthead p { margin: 0; font-size: 0.8rem }
+
+/* The panels, and the parts that several charts share. */
+.panels { display: flex; flex-wrap: wrap; gap: 0.9rem }
+.panels > .panel { flex: 1 1 25rem }
+
+.panel {
+  display: flex;
+  flex-direction: column;
+  gap: 0.7rem;
+  min-width: 0;
+  padding: 1rem 1.15rem;
+  border: 1px solid var(--border);
+  border-radius: 14px;
+  background: var(--card);
+}
+
+.panel h2 { margin: 0; font-size: 1rem }
+.panel > header p { margin: 0.1rem 0 0; font-size: 0.8rem }
+
+.choices { display: grid; flex: 1; grid-template-columns: minmax(0, 1fr); gap: 1px; margin-inline: -0.45rem }
+.choice { display: grid; align-items: center; gap: 0.6rem; padding: 0.2rem 0.45rem; border-radius: 7px; font-size: 0.82rem; text-align: start }
+.choice:hover { background: var(--secondary) }
+.choice[aria-pressed="true"] { background: var(--selected); box-shadow: inset 0 0 0 1px var(--used) }
+.has-choice .choice[aria-pressed="false"]:not(:hover) { opacity: 0.6 }
+.figure { text-align: end; white-space: nowrap }
+
+.legend { display: flex; flex-wrap: wrap; align-items: center; gap: 0.2rem 0.9rem; min-height: 1.6rem; color: var(--muted-foreground); font-size: 0.76rem }
+.legend > span { display: flex; align-items: center; gap: 0.3rem }
+
+.swatch { flex: none; width: 9px; height: 9px; border-radius: 2px; background: var(--tone); print-color-adjust: exact }
+.swatch.unknown { background: none; box-shadow: inset 0 0 0 1.5px var(--tone) }
+.used, .keep { --tone: var(--used) }
+.idle, .trim { --tone: var(--idle) }
+.switch { --tone: var(--switch) }
+.unlicensed { --tone: var(--unlicensed) }
+.unknown { --tone: var(--unknown) }

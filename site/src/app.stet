@@ -1,6 +1,9 @@
 import icons { Icon }
 import locale
+import widgets/tooltips
 import ./state/office
+import ./views/departments { Departments }
+import ./views/selection_bar { SelectionBar }
 import ./views/headline { Headline }
 
 view Page() {
@@ -8,7 +11,12 @@ view Page() {
     <Masthead/>
     <main>
       <Headline/>
+      <SelectionBar/>
+      <div class="panels">
+        <Departments/>
+      </div>
     </main>
+    <tooltips.Tooltips/>
   </div>
 }
 

@@ -12,3 +12,8 @@ pub fn choose_period(tab: BrowserTab, days: Int) {
 }
 
 pub fn headline(tab: BrowserTab) -> Text { tab.texts(css("#total")).join("") }
+
+// Clicks a department's or an application's row.
+pub fn choose(tab: BrowserTab, label: Str) { tab.click(css(".choice b", text: label)) }
+
+pub fn status(tab: BrowserTab) -> Text { tab.texts(css("#selection p")).join("") }

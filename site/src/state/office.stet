@@ -16,7 +16,7 @@ pub table Period | days: DaysAgo {
 
 pub var today = locale.local_date(Clock.now()) else panic("the clock is outside the calendar")
 pub var is_example = false
-var seed = 1
+pub var seed = 1
 pub var period = Period.quarter
 pub var prices = Prices {}
 

@@ -1,17 +1,19 @@
 // The total saving, and the choice of period that it rests on.
 import ../rules/totals { Bill }
 import ../state/office { Period }
+import ../state/selection
 import ./words { dollars }
 
 pub view Headline() {
-  live bill = Bill.of(office.advice)
-  live saving = @bill.saving()
-  live unknown = office.advice.filter(advice => advice.verdict == :unknown)
+  live saving = selection.bill.saving()
+  live unknown = selection.advice.filter(advice => advice.verdict == :unknown)
 
   <section class="headline" aria-label="Summary">
     <div>
       <h2 id="total">
-        if @saving > 0 {
+        if selection.advice.is_empty() {
+          "No workstations match"
+        } else if @saving > 0 {
           "Stop paying " <strong>{dollars(@saving)}</strong> " a year"
         } else if @saving < 0 {
           "Budget " <strong class="extra">{dollars(-@saving)}</strong> " more a year"
@@ -20,8 +22,8 @@ pub view Headline() {
         }
       </h2>
       <dl id="figures">
-        <div><dt>"If all seats renew"</dt><dd>{dollars(@bill.current_cost())}</dd></div>
-        <div><dt>"As recommended"</dt><dd>{dollars(@bill.advised_cost())}</dd></div>
+        <div><dt>"If all seats renew"</dt><dd>{dollars(selection.bill.current_cost())}</dd></div>
+        <div><dt>"As recommended"</dt><dd>{dollars(selection.bill.advised_cost())}</dd></div>
         <div>
           <dt>"Left on {@unknown.size.with_noun("unknown machine", "unknown machines")}"</dt>
           <dd>{dollars(Bill.of(@unknown).current_cost())}</dd>
@@ -37,13 +39,14 @@ view PeriodPicker() {
     <p id="period-label">"Keep whatever was launched in the last…"</p>
     <div id="periods" role="group" aria-labelledby="period-label">
       for period in Period.all {
+        selected = selection.filter.select(office.advice_by_period[Int(period)])
         <button
           class="plain"
           aria-pressed={period == office.period}
           on.click={office.choose_period(period)}
         >
           <b>"{period.days} days"</b>
-          <small>{dollars(Bill.of(office.advice_by_period[Int(period)]).saving())}</small>
+          <small>{dollars(Bill.of(selected).saving())}</small>
         </button>
       }
     </div>

@@ -4,4 +4,10 @@ pub fn dollars(amount: Int) -> Text {
   if amount < 0 { "−${amount.abs().with_commas()}" } else { "${amount.with_commas()}" }
 }
 
+pub fn outcome(saving: Int) -> Text {
+  if saving == 0 { return "saves nothing" }
+  if saving > 0 { "saves {dollars(saving)} a year" } else { "costs {dollars(-saving)} more a year" }
+}
+
+expect outcome(-150) == "costs $150 more a year"
 expect dollars(1240) == "$1,240" and dollars(-90) == "−$90" and dollars(0) == "$0"

@@ -1,0 +1,29 @@
+// What has been clicked or brushed, and the machines that this selects.
+import ../rules/advice { Verdict }
+import ../rules/filter { Filter }
+import ../rules/machine { Department }
+import ../rules/totals { Bill }
+import ./office
+
+pub var filter = Filter {}
+
+pub live advice = @filter.select(office.advice)
+pub live bill = Bill.of(@advice)
+
+// Another office may not have the department that was chosen, so it starts with nothing selected.
+task clear_for_new_office {
+  restart on office.is_example, office.seed
+
+  clear()
+}
+
+pub fn toggle_department(department: Department) { toggle(edit @filter.departments, department) }
+pub fn toggle_verdict(verdict: Verdict) { toggle(edit @filter.verdicts, verdict) }
+
+pub fn clear() { @filter = Filter {} }
+
+fn toggle<T: Equal + Copy>(edit chosen: List<T>, item: T) {
+  from item
+
+  if chosen.has(item) { chosen.retain(other => other != item) } else { chosen.push(item) }
+}

@@ -1,0 +1,10 @@
+.choice { grid-template-columns: 5.4rem 1fr 3.9rem }
+
+.squares { display: flex; flex-wrap: wrap; gap: 2px }
+.squares i { transition: background-color 0.2s, opacity 0.2s }
+.squares .left-out { opacity: 0.13 }
+
+.legend { gap: 0; margin-inline: -0.35rem }
+.legend button { display: flex; align-items: center; gap: 0.3rem; padding: 0.25rem 0.35rem; border-radius: 6px; font: inherit }
+.legend button:hover { background: var(--secondary) }
+.legend button[aria-pressed="true"] { background: var(--selected); box-shadow: inset 0 0 0 1px var(--used); color: var(--foreground) }

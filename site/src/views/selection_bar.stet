@@ -1,0 +1,33 @@
+// Says what's selected, and stays in view while the charts scroll by.
+import icons { Icon }
+import ../rules/filter { Filter }
+import ../state/office
+import ../state/selection
+import ./words { outcome }
+
+pub view SelectionBar() {
+  <div id="selection" tabindex="-1">
+    <p role="status">
+      <b>"{selection.advice.size} of {office.advice.size} workstations"</b>
+      " · {outcome(selection.bill.saving())}"
+    </p>
+    for department in selection.filter.departments {
+      <Chip label={department.label} on.remove={selection.toggle_department(department)}/>
+    }
+    for verdict in selection.filter.verdicts {
+      <Chip label={verdict.label} on.remove={selection.toggle_verdict(verdict)}/>
+    }
+    if selection.filter == (Filter {}) {
+      <span class="muted wide-only">"Brush or click the charts to narrow them down."</span>
+    } else {
+      <button class="link" on.click={selection.clear()}>"Clear all"</button>
+    }
+  </div>
+}
+
+view Chip(label: Str, on.remove) {
+  <button class="small filter-chip" aria-label="Remove {label}" on.click={on.remove()}>
+    {label}
+    <Icon name={icons.x}/>
+  </button>
+}
