@@ -57,3 +57,7 @@ html, body { background: var(--paper); font-variant-numeric: tabular-nums }
 .switch { --tone: var(--switch) }
 .unlicensed { --tone: var(--unlicensed) }
 .unknown { --tone: var(--unknown) }
+
+.track { display: flex; height: 12px; print-color-adjust: exact }
+.track i { background: var(--tone); transition: width 0.2s }
+.track .unknown { background: none; box-shadow: inset 0 0 0 1px var(--tone) }

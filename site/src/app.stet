@@ -2,6 +2,7 @@ import icons { Icon }
 import locale
 import widgets/tooltips
 import ./state/office
+import ./views/applications { Applications }
 import ./views/departments { Departments }
 import ./views/selection_bar { SelectionBar }
 import ./views/headline { Headline }
@@ -13,6 +14,7 @@ view Page() {
       <Headline/>
       <SelectionBar/>
       <div class="panels">
+        <Applications/>
         <Departments/>
       </div>
     </main>

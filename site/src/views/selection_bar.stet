@@ -11,6 +11,9 @@ pub view SelectionBar() {
       <b>"{selection.advice.size} of {office.advice.size} workstations"</b>
       " · {outcome(selection.bill.saving())}"
     </p>
+    for app in selection.filter.apps {
+      <Chip label={app.label} on.remove={selection.toggle_app(app)}/>
+    }
     for department in selection.filter.departments {
       <Chip label={department.label} on.remove={selection.toggle_department(department)}/>
     }

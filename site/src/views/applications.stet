@@ -1,0 +1,49 @@
+// Each application's installs, split by whether they're used.
+import ../rules/usage { AppUsage, usage_by_app }
+import ../state/office
+import ../state/selection
+import ./app_icon { AppIcon }
+import ./panel { Panel }
+import ./scale { percent }
+
+pub view Applications() {
+  live rows = usage_by_app(office.advice, selection.filter)
+  live most = @rows.map(usage => usage.installed()).max() else 0
+
+  <Panel
+    id="applications"
+    title="Applications"
+    hint="How many installs are used. Click to select where one is installed."
+  >
+    <div class="choices" class.has-choice={not selection.filter.apps.is_empty()}>
+      for usage in @rows { <AppRow usage={usage} most={@most}/> }
+    </div>
+    <div class="legend">
+      <span><i class="swatch used"></i>"Used within {office.period.days} days"</span>
+      <span><i class="swatch idle"></i>"Idle"</span>
+      <span><i class="swatch unknown"></i>"Not reporting"</span>
+    </div>
+  </Panel>
+}
+
+view AppRow(usage: AppUsage, most: Int) {
+  <button
+    class="plain choice"
+    aria-pressed={selection.filter.apps.has(usage.app)}
+    on.click={selection.toggle_app(usage.app)}
+  >
+    <AppIcon app={usage.app}/>
+    <span class="name">
+      <b>{usage.app.label}</b> " " <small class="muted">{usage.app.purpose}</small>
+    </span>
+    <span
+      class="track"
+      data-tip="{usage.used} used, {usage.idle} idle, {usage.unknown} not reporting"
+    >
+      <i class="used" style.width="{percent(usage.used, most)}%"></i>
+      <i class="idle" style.width="{percent(usage.idle, most)}%"></i>
+      <i class="unknown" style.width="{percent(usage.unknown, most)}%"></i>
+    </span>
+    <span class="figure">"{usage.used} of {usage.installed()}"</span>
+  </button>
+}
