@@ -4,6 +4,7 @@ import widgets/tooltips
 import ./state/office
 import ./views/applications { Applications }
 import ./views/departments { Departments }
+import ./views/last_use { LastUse }
 import ./views/selection_bar { SelectionBar }
 import ./views/headline { Headline }
 
@@ -14,6 +15,7 @@ view Page() {
       <Headline/>
       <SelectionBar/>
       <div class="panels">
+        <LastUse/>
         <Applications/>
         <Departments/>
       </div>

@@ -1,6 +1,7 @@
 // Counts installs against their use, for the charts. Each chart follows every filter but its own,
 // so that what hasn't been chosen stays on show.
 import ./advice { Advice }
+import ./age { Age, age_of }
 import ./catalog { App }
 import ./filter { Filter }
 
@@ -16,4 +17,20 @@ pub fn usage_by_app(fleet: [Advice], filter: Filter) -> List<AppUsage> {
     unknown = holders.count(advice => advice.verdict == :unknown)
     AppUsage { app, used, idle: holders.size - used - unknown, unknown }
   })
+}
+
+pub data AgeCount { key age: Age, installs: Int }
+
+// A silent machine may have been used since its last report, so its installs are left out.
+pub fn installs_by_age(fleet: [Advice], filter: Filter) -> List<AgeCount> {
+  unbrushed = Filter { ..filter, brush: none }
+  var counts = Age.all.map(age => AgeCount { age, installs: 0 })
+  for advice in unbrushed.select(fleet) {
+    if advice.verdict == :unknown { continue }
+    for install in advice.machine.installs {
+      if unbrushed.matches_install(install) { counts[Int(age_of(install.last_use))].installs += 1 }
+    }
+  }
+
+  counts
 }

@@ -1,5 +1,6 @@
 // What has been clicked or brushed, and the machines that this selects.
 import ../rules/advice { Verdict }
+import ../rules/age { Brush }
 import ../rules/catalog { App }
 import ../rules/filter { Filter }
 import ../rules/machine { Department }
@@ -21,6 +22,11 @@ task clear_for_new_office {
 pub fn toggle_department(department: Department) { toggle(edit @filter.departments, department) }
 pub fn toggle_verdict(verdict: Verdict) { toggle(edit @filter.verdicts, verdict) }
 pub fn toggle_app(app: App) { toggle(edit @filter.apps, app) }
+
+pub fn set_brush(brush: Brush?) {
+  // A drag calls this at every pixel, and mostly with the brush that it already has.
+  if brush != @filter.brush { @filter.brush = brush }
+}
 
 pub fn clear() { @filter = Filter {} }
 

@@ -11,6 +11,9 @@ pub view SelectionBar() {
       <b>"{selection.advice.size} of {office.advice.size} workstations"</b>
       " · {outcome(selection.bill.saving())}"
     </p>
+    if selection.filter.brush is some(brush) {
+      <Chip label={brush.label()} on.remove={selection.set_brush(none)}/>
+    }
     for app in selection.filter.apps {
       <Chip label={app.label} on.remove={selection.toggle_app(app)}/>
     }
