@@ -61,3 +61,5 @@ html, body { background: var(--paper); font-variant-numeric: tabular-nums }
 .track { display: flex; height: 12px; print-color-adjust: exact }
 .track i { background: var(--tone); transition: width 0.2s }
 .track .unknown { background: none; box-shadow: inset 0 0 0 1px var(--tone) }
+
+.chart-head { align-items: end; padding-bottom: 0.35rem; border-bottom: 1px solid var(--border); color: var(--muted-foreground); font-size: 0.76rem }

@@ -3,6 +3,7 @@ import locale
 import widgets/tooltips
 import ./state/office
 import ./views/applications { Applications }
+import ./views/combinations { Combinations }
 import ./views/departments { Departments }
 import ./views/last_use { LastUse }
 import ./views/selection_bar { SelectionBar }
@@ -18,6 +19,9 @@ view Page() {
         <LastUse/>
         <Applications/>
         <Departments/>
+      </div>
+      <div class="panels">
+        <Combinations/>
       </div>
     </main>
     <tooltips.Tooltips/>

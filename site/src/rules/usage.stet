@@ -34,3 +34,18 @@ pub fn installs_by_age(fleet: [Advice], filter: Filter) -> List<AgeCount> {
 
   counts
 }
+
+pub data Combination { apps: List<App>, machines: Int }
+
+// The most common comes first, and then the one with fewer applications.
+pub fn combinations(fleet: [Advice], filter: Filter) -> List<Combination> {
+  var counts = Map<List<App>, Int>()
+  selected = Filter { ..filter, combination: none }.select(fleet)
+  for advice in selected {
+    if advice.verdict != :unknown { counts.get_or_insert(advice.used, 0) += 1 }
+  }
+
+  counts
+    .map((apps, machines) => Combination { apps, machines })
+    .sorted_by(it => (-it.machines, it.apps.size))
+}

@@ -23,6 +23,10 @@ pub fn toggle_department(department: Department) { toggle(edit @filter.departmen
 pub fn toggle_verdict(verdict: Verdict) { toggle(edit @filter.verdicts, verdict) }
 pub fn toggle_app(app: App) { toggle(edit @filter.apps, app) }
 
+pub fn toggle_combination(apps: List<App>) {
+  @filter.combination = if @filter.combination == apps { none } else { apps }
+}
+
 pub fn set_brush(brush: Brush?) {
   // A drag calls this at every pixel, and mostly with the brush that it already has.
   if brush != @filter.brush { @filter.brush = brush }

@@ -3,7 +3,7 @@ import icons { Icon }
 import ../rules/filter { Filter }
 import ../state/office
 import ../state/selection
-import ./words { outcome }
+import ./words { app_names, outcome }
 
 pub view SelectionBar() {
   <div id="selection" tabindex="-1">
@@ -22,6 +22,10 @@ pub view SelectionBar() {
     }
     for verdict in selection.filter.verdicts {
       <Chip label={verdict.label} on.remove={selection.toggle_verdict(verdict)}/>
+    }
+    if selection.filter.combination is some(apps) {
+      label = if apps.is_empty() { "Uses nothing" } else { "Uses only {app_names(apps)}" }
+      <Chip label={label} on.remove={selection.toggle_combination(apps)}/>
     }
     if selection.filter == (Filter {}) {
       <span class="muted wide-only">"Brush or click the charts to narrow them down."</span>

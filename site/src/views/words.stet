@@ -1,4 +1,14 @@
-// How sums of money are worded, wherever they appear.
+// How names and sums of money are worded, wherever they appear.
+import ../rules/catalog { App, Product }
+
+pub fn app_names(apps: [App]) -> Text {
+  if apps.is_empty() { "Nothing" } else { apps.map(app => app.label).join(", ") }
+}
+
+pub fn product_names(products: [Product]) -> Text {
+  if products.is_empty() { return "No seats" }
+  products.sorted_by(product => Int(product)).map(product => product.label).join(" + ")
+}
 
 pub fn dollars(amount: Int) -> Text {
   if amount < 0 { "−${amount.abs().with_commas()}" } else { "${amount.with_commas()}" }
