@@ -7,6 +7,7 @@ import ./views/combinations { Combinations }
 import ./views/departments { Departments }
 import ./views/last_use { LastUse }
 import ./views/selection_bar { SelectionBar }
+import ./views/spending { Spending }
 import ./views/headline { Headline }
 
 view Page() {
@@ -22,6 +23,7 @@ view Page() {
       </div>
       <div class="panels">
         <Combinations/>
+        <Spending/>
       </div>
     </main>
     <tooltips.Tooltips/>
