@@ -27,6 +27,7 @@ html, body { background: var(--paper); font-variant-numeric: tabular-nums }
 .panels > .panel { flex: 1 1 25rem }
 
 .panel {
+  --background: var(--card);
   display: flex;
   flex-direction: column;
   gap: 0.7rem;

@@ -6,6 +6,7 @@ import ./views/applications { Applications }
 import ./views/combinations { Combinations }
 import ./views/departments { Departments }
 import ./views/last_use { LastUse }
+import ./views/renewals { Renewals }
 import ./views/selection_bar { SelectionBar }
 import ./views/spending { Spending }
 import ./views/headline { Headline }
@@ -25,6 +26,7 @@ view Page() {
         <Combinations/>
         <Spending/>
       </div>
+      <Renewals/>
     </main>
     <tooltips.Tooltips/>
   </div>

@@ -1,5 +1,6 @@
 // The office that's on show, and the settings that its advice depends on.
 import locale
+import time
 import ../offices/example { example_office }
 import ../offices/invent { invent_office }
 import ../rules/advice { advise }
@@ -27,6 +28,11 @@ pub live advice_by_period =
   Period.all.map(choice => @machines.map(machine => advise(machine, choice.days, @prices)))
 
 pub live advice = @advice_by_period[Int(@period)]
+
+// A negative number of days gives a date in the past.
+pub fn date_in(days: Int) -> time.Date {
+  @today.plus_days(days) else panic("the calendar has ended")
+}
 
 pub fn choose_period(choice: Period) { @period = choice }
 

@@ -1,0 +1,98 @@
+// The savings by renewal date, and what to do on each.
+import fields
+import locale
+import time
+import extra/data_table
+import ../rules/catalog { Product }
+import ../rules/steps { Action }
+import ../rules/totals { Bill, Renewal }
+import ../state/office
+import ../state/selection
+import ./panel { Panel }
+import ./saving { Saving }
+import ./savings_chart { SavingsChart }
+import ./words { dollars }
+
+data Row {
+  date: time.Date,
+  cancel: List<Text>,
+  buy: List<Text>,
+  current: Int,
+  advised: Int,
+  saving: Int,
+  so_far: Int,
+}
+
+Row is fields.Fields
+
+pub view Renewals() {
+  live renewals = selection.bill.by_day()
+
+  <Panel
+    id="renewals"
+    title="Savings by renewal date"
+    hint="A paid seat saves nothing until it renews. Its replacement is bought on the day it's first needed, so one date may cost more."
+  >
+    if not @renewals.is_empty() { <SavingsChart renewals={@renewals}/> }
+    <RenewalTable rows={@renewals.map(row_for)}/>
+  </Panel>
+}
+
+view RenewalTable(rows: List<Row>) {
+  live columns = [
+    data_table.column("date", "Date"),
+    data_table.column("cancel", "Cancel", sortable: false, cell_class: "wrap"),
+    data_table.column("buy", "Buy", sortable: false, cell_class: "wrap"),
+    data_table.column("current", "If all renew"),
+    data_table.column("advised", "Recommended"),
+    data_table.column("saving", "Saving"),
+    data_table.column("so_far", "Saved so far"),
+  ]
+  live table = data_table.table(rows, row => "{row.date}", @columns, default_sort: "date")
+
+  <data_table.Table table={@table} label="Renewals" empty="Nothing is selected, so nothing renews.">
+    view cell(row, field) {
+      match field {
+        "date" if row.date == office.today => "Today"
+        "date" => "{locale.date(row.date)}"
+        "cancel" => <Seats parts={row.cancel}/>
+        "buy" => <Seats parts={row.buy}/>
+        "current" => "{dollars(row.current)}"
+        "advised" => "{dollars(row.advised)}"
+        "saving" => <Saving amount={row.saving}/>
+        "so_far" => "{dollars(row.so_far)}"
+        else => "{@table.cell_text(row, field)}"
+      }
+    }
+  </data_table.Table>
+}
+
+// A line may break between the parts, but not between a number and its product.
+view Seats(parts: List<Text>) {
+  <span>
+    if parts.is_empty() { "–" }
+    for at, part in parts key at {
+      if at > 0 { ", " }
+      <span style.white-space="nowrap">{part}</span>
+    }
+  </span>
+}
+
+fn row_for(renewal: Renewal) -> Row {
+  Row {
+    date: office.date_in(renewal.day),
+    cancel: seats_to(:cancel, renewal.bill),
+    buy: seats_to(:buy, renewal.bill),
+    current: renewal.bill.current_cost(),
+    advised: renewal.bill.advised_cost(),
+    saving: renewal.bill.saving(),
+    so_far: renewal.saved_so_far,
+  }
+}
+
+fn seats_to(action: Action, bill: Bill) -> List<Text> {
+  Product.all.filter_map(product => {
+    seats = bill.for_product(product).seats(action)
+    if seats > 0 { "{seats} {product.label}" } else { none }
+  })
+}
