@@ -9,6 +9,7 @@ import ./views/last_use { LastUse }
 import ./views/renewals { Renewals }
 import ./views/selection_bar { SelectionBar }
 import ./views/spending { Spending }
+import ./views/workstations { Workstations }
 import ./views/headline { Headline }
 
 view Page() {
@@ -27,6 +28,7 @@ view Page() {
         <Spending/>
       </div>
       <Renewals/>
+      <Workstations/>
     </main>
     <tooltips.Tooltips/>
   </div>

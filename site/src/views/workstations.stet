@@ -1,0 +1,117 @@
+// The selected machines, each with its recommendation.
+import fields
+import extra/data_table { DataTable, Query }
+import ../rules/advice { Advice, Verdict }
+import ../rules/catalog { App }
+import ../state/selection
+import ./app_icon { AppIcon }
+import ./panel { Panel }
+import ./saving { Saving }
+import ./words { product_names }
+
+data Row {
+  name: Text,
+  owner: Text,
+  department: Text,
+  installed: List<App>,
+  used: List<App>,
+  verdict: Verdict,
+  held: Text,
+  cover: Text,
+  saving: Int,
+}
+
+Row is fields.Fields
+
+pub view Workstations() {
+  var query = Query { page_size: 10 }
+  live rows = selection.advice.map(row_for)
+  live columns = [
+    data_table.column("name", "Workstation", also_shows: ["owner"]),
+    data_table.column("department", "Department"),
+    data_table.column("apps", "Installed", has_data: false),
+    data_table.column("verdict", "Advice"),
+    data_table.column("held", "Holds now", cell_class: "wrap"),
+    data_table.column("cover", "Cheapest cover", cell_class: "wrap"),
+    data_table.column("saving", "Yearly saving"),
+  ]
+  live table = data_table.table(
+    @rows,
+    row => row.name,
+    @columns,
+    @query,
+    default_sort: "-saving",
+    on.query: @query = value,
+  )
+
+  task return_to_first_page {
+    restart on selection.filter
+
+    @query.page = 1
+  }
+
+  <Panel
+    id="workstations"
+    title="Workstations"
+    hint="Solid icons are used, amber ones are idle, and outlined ones are unknown."
+  >
+    <DataTable
+      table={@table}
+      label="Selected workstations"
+      empty="No workstations match. Remove a filter to see some."
+    >
+      view cell(row, field) {
+        match field {
+          "name" => <span><b>{row.name}</b> " " <span class="muted">{row.owner}</span></span>
+          "apps" => <Installed row={row}/>
+          "verdict" => <span class="verdict">
+            <i class="swatch {row.verdict.name}"></i>{row.verdict.label}
+          </span>
+          "saving" => <Saving amount={row.saving}/>
+          else => "{@table.cell_text(row, field)}"
+        }
+      }
+    </DataTable>
+  </Panel>
+}
+
+view Installed(row: Row) {
+  <span class="installed">
+    for app in row.installed {
+      state: Literal = if row.verdict == :unknown {
+        "unknown"
+      } else if row.used.has(app) {
+        "used"
+      } else {
+        "idle"
+      }
+      <span
+        class={state}
+        role="img"
+        aria-label="{app.label}: {state}"
+        data-tip="{app.label}: {state}"
+      >
+        <AppIcon app={app}/>
+      </span>
+    }
+  </span>
+}
+
+fn row_for(advice: Advice) -> Row {
+  machine = advice.machine
+  Row {
+    name: machine.name,
+    owner: machine.owner,
+    department: machine.department.label,
+    installed: machine.installs.map(install => install.app),
+    used: advice.used,
+    verdict: advice.verdict,
+    held: product_names(machine.products()),
+    cover: if advice.verdict == :unknown {
+      "No report for {machine.last_report} days"
+    } else {
+      product_names(advice.cover)
+    },
+    saving: advice.saving(),
+  }
+}
