@@ -1,4 +1,4 @@
-// How names and sums of money are worded, wherever they appear.
+// How names, days and sums of money are worded, wherever they appear.
 import ../rules/catalog { App, Product }
 
 pub fn app_names(apps: [App]) -> Text {
@@ -12,6 +12,14 @@ pub fn product_names(products: [Product]) -> Text {
 
 pub fn dollars(amount: Int) -> Text {
   if amount < 0 { "−${amount.abs().with_commas()}" } else { "${amount.with_commas()}" }
+}
+
+pub fn days_ago(days: Int) -> Text {
+  match days {
+    0 => "today"
+    1 => "yesterday"
+    else => "{days} days ago"
+  }
 }
 
 pub fn outcome(saving: Int) -> Text {

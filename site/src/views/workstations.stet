@@ -5,6 +5,7 @@ import ../rules/advice { Advice, Verdict }
 import ../rules/catalog { App }
 import ../state/selection
 import ./app_icon { AppIcon }
+import ./machine_sheet { MachineSheet }
 import ./panel { Panel }
 import ./saving { Saving }
 import ./words { product_names }
@@ -25,6 +26,7 @@ Row is fields.Fields
 
 pub view Workstations() {
   var query = Query { page_size: 10 }
+  var opened: Text? = none
   live rows = selection.advice.map(row_for)
   live columns = [
     data_table.column("name", "Workstation", also_shows: ["owner"]),
@@ -53,7 +55,7 @@ pub view Workstations() {
   <Panel
     id="workstations"
     title="Workstations"
-    hint="Solid icons are used, amber ones are idle, and outlined ones are unknown."
+    hint="Open one to see its launches. Solid icons are used, amber ones are idle, and outlined ones are unknown."
   >
     <DataTable
       table={@table}
@@ -62,7 +64,7 @@ pub view Workstations() {
     >
       view cell(row, field) {
         match field {
-          "name" => <span><b>{row.name}</b> " " <span class="muted">{row.owner}</span></span>
+          "name" => <Name row={row} on.open={@opened = row.name}/>
           "apps" => <Installed row={row}/>
           "verdict" => <span class="verdict">
             <i class="swatch {row.verdict.name}"></i>{row.verdict.label}
@@ -73,6 +75,16 @@ pub view Workstations() {
       }
     </DataTable>
   </Panel>
+  if selection.advice.first_where(it => @opened == it.machine.name) is some(advice) {
+    <MachineSheet advice={advice} on.close={@opened = none}/>
+  }
+}
+
+view Name(row: Row, on.open) {
+  <span>
+    <button class="link" aria-haspopup="dialog" on.click={on.open()}>{row.name}</button>
+    " {row.owner}"
+  </span>
 }
 
 view Installed(row: Row) {

@@ -1,0 +1,79 @@
+// The evidence for one machine's recommendation, and the steps that carry it out.
+import icons { Icon }
+import locale
+import widgets/dialog
+import ../rules/advice { Advice }
+import ../rules/steps { Step }
+import ../state/office
+import ./launch_log { LaunchLog }
+import ./saving { Saving }
+import ./words { app_names, days_ago, dollars, outcome, product_names }
+
+pub view MachineSheet(advice: Advice, on.close) {
+  live machine = advice.machine
+
+  <dialog.Sheet side={:right} class="machine" aria-label={@machine.name} on.close={on.close()}>
+    <header>
+      <hgroup>
+        <h2>"{@machine.name} · {@machine.owner}"</h2>
+        <p>"{@machine.department.label}. Last reported {days_ago(@machine.last_report)}."</p>
+      </hgroup>
+      <button class="ghost icon" aria-label="Close" on.click={on.close()}>
+        <Icon name={icons.x}/>
+      </button>
+    </header>
+    <Recommendation advice={advice}/>
+    <div>
+      <h3>
+        "Launches "
+        <small class="muted">
+          if advice.verdict == :unknown {
+            "with the silence shaded"
+          } else {
+            "with the last {office.period.days} days shaded"
+          }
+        </small>
+      </h3>
+      <LaunchLog machine={@machine}/>
+    </div>
+    <div>
+      <h3>"What to do, and what it saves"</h3>
+      <Steps steps={advice.steps}/>
+    </div>
+  </dialog.Sheet>
+}
+
+view Recommendation(advice: Advice) {
+  <div class="recommendation {advice.verdict.name}">
+    <p><b>"{advice.verdict.label}: {outcome(advice.saving())}."</b> " {advice.verdict.meaning}"</p>
+    <dl>
+      <div>
+        <dt>"Holds now"</dt>
+        <dd>"{product_names(advice.machine.products())}, {dollars(advice.current_cost())}"</dd>
+      </div>
+      if advice.verdict != :unknown {
+        <div>
+          <dt>"Cheapest cover"</dt>
+          <dd>"{product_names(advice.cover)}, {dollars(advice.advised_cost())}"</dd>
+        </div>
+      }
+    </dl>
+  </div>
+}
+
+view Steps(steps: List<Step>) {
+  <ul id="steps" class="list">
+    for at, step in steps.sorted_by(it => it.day) key at {
+      <li>
+        <span class="date">
+          if step.day == 0 { "Today" } else { "{locale.date(office.date_in(step.day))}" }
+        </span>
+        <div>
+          "{step.action.label} {step.product.label}"
+          if step.product.apps().size > 1 { <small>{app_names(step.product.apps())}</small> }
+        </div>
+        <Saving amount={step.saving()}/>
+      </li>
+    }
+  </ul>
+}

@@ -1,0 +1,39 @@
+import test_tabs { css, role }
+import ../helpers { open_example }
+
+with test_tabs
+
+test "a machine's sheet shows its launches and its dated steps" {
+  tab = open_example()
+  tab.click("SAL-02")
+  expect tab.is_visible("Switch: saves $820 a year.")
+  expect tab.texts(css("dialog dd")) == ["All Access, $990", "Quill + Podium, $170"]
+  expect tab.texts(css("#launches .figure"))
+    == ["yesterday", "12 days ago", "never", "200 days ago"]
+
+  // Quill, Podium and the idle Reel were each launched 20 times.
+  expect (tab.count(css(".tick.used")), tab.count(css(".tick.idle"))) == (40, 20)
+  expect tab.attribute(css("#launches li:last-child .shade"), "x") == "-90"
+  expect tab.attribute(css("#launches li:last-child .shade + .tick"), "x") == "-200"
+  tab.click("Close")
+  expect tab.count(role(:dialog)) == 0
+
+  tab.click("FIN-01")
+  expect tab.texts(css("#steps li")) == [
+    "Jun 1, 2027 Cancel Quill $90",
+    "Jun 1, 2027 Buy Office Suite Quill, Tally, Podium −$180",
+    "Aug 1, 2027 Cancel Tally $110",
+  ]
+}
+
+test "a silent machine's sheet recommends nothing, and calls no application idle" {
+  tab = open_example()
+  tab.click("DES-02")
+  expect tab.is_visible("Design. Last reported 40 days ago.")
+  expect tab.is_visible("Unknown: saves nothing.")
+  expect tab.texts(css("dialog dt")) == ["Holds now"]
+  expect tab.texts(css("#launches .figure")) == ["unknown", "unknown"]
+  expect tab.texts(css("#steps li")) == ["Jul 1, 2027 Renew Studio Suite Lumen, Stencil, Reel $0"]
+  tab.press("escape")
+  expect tab.count(role(:dialog)) == 0
+}
