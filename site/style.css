@@ -4,6 +4,7 @@
 
 :root {
   --font-size: 14px;
+  --background: var(--card);
   --paper: light-dark(#f5f3ee, #131413);
   --used: light-dark(#17877d, #3fb8aa);
   --idle: light-dark(#e39a1c, #f0b34a);
@@ -27,7 +28,6 @@ html, body { background: var(--paper); font-variant-numeric: tabular-nums }
 .panels > .panel { flex: 1 1 25rem }
 
 .panel {
-  --background: var(--card);
   display: flex;
   flex-direction: column;
   gap: 0.7rem;
@@ -39,7 +39,9 @@ html, body { background: var(--paper); font-variant-numeric: tabular-nums }
 }
 
 .panel h2 { margin: 0; font-size: 1rem }
-.panel > header p { margin: 0.1rem 0 0; font-size: 0.8rem }
+.panel > header { display: flex; align-items: start; justify-content: space-between; gap: 1rem }
+.panel > header button { flex: none }
+.panel > header > div p { margin: 0.1rem 0 0; font-size: 0.8rem }
 
 .choices { display: grid; flex: 1; grid-template-columns: minmax(0, 1fr); gap: 1px; margin-inline: -0.45rem }
 .choice { display: grid; align-items: center; gap: 0.6rem; padding: 0.2rem 0.45rem; border-radius: 7px; font-size: 0.82rem; text-align: start }

@@ -36,6 +36,8 @@ pub fn date_in(days: Int) -> time.Date {
 
 pub fn choose_period(choice: Period) { @period = choice }
 
+pub fn set_prices(quoted: Prices) { @prices = quoted }
+
 pub fn show_example(is_shown: Bool) { @is_example = is_shown }
 
 pub fn invent_another() {

@@ -5,6 +5,7 @@ import ../state/office
 import ../state/selection
 import ./dots { DotHeadings, Dots }
 import ./panel { Panel }
+import ./quotes { QuotesDialog }
 import ./scale { percent }
 import ./words { dollars }
 
@@ -17,6 +18,7 @@ pub view Spending() {
     title="Where the money goes"
     hint="Yearly spending on each bundle and license, for the selected machines."
   >
+    view button() { <QuotesButton/> }
     <div class="lines">
       <div class="chart-head line">
         <span>"Price of a seat"</span>
@@ -32,6 +34,16 @@ pub view Spending() {
       }
     </div>
   </Panel>
+}
+
+view QuotesButton() {
+  var is_open = false
+  live count = office.prices.quotes.size
+
+  <button on.click={@is_open = true}>
+    if @count == 0 { "Try a quote" } else { "Edit {@count.with_noun("quote", "quotes")}" }
+  </button>
+  if @is_open { <QuotesDialog on.close={@is_open = false}/> }
 }
 
 view ProductRow(product: Product, bill: Bill, most: Int) {

@@ -1,0 +1,74 @@
+// A form for trying the prices that vendors have quoted. Nothing changes until it's applied.
+import fields
+import extra/data_table
+import widgets/dialog
+import ../rules/catalog { Price, Prices, Product }
+import ../state/office
+import ./words { app_names, dollars }
+
+data Row { product: Product, list_price: Int }
+Row is fields.Fields
+
+const rows = Product.all.map(product => Row { product, list_price: product.list_price })
+
+pub view QuotesDialog(on.close) {
+  var quotes: List<Price?> = Product.all.map(product => office.prices.quotes.get(product))
+
+  fn apply() {
+    var prices = Prices {}
+    for at, product in Product.all {
+      if @quotes[at] is some(quote) { prices.quotes[product] = quote }
+    }
+
+    office.set_prices(prices)
+    on.close()
+  }
+
+  <dialog.AlertDialog class="quotes" aria-label="Renewal quotes" on.close={on.close()}>
+    <h2>"Renewal quotes"</h2>
+    <p class="muted">
+      "Enter a yearly price for one seat, and every cover is worked out again. A blank keeps the list price."
+    </p>
+    <form on.submit={apply()}>
+      <QuoteTable quotes={edit @quotes}/>
+      <footer>
+        <button
+          type="button"
+          class="ghost"
+          disabled={office.prices.quotes.is_empty()}
+          on.click={
+            office.set_prices(Prices {})
+            on.close()
+          }
+        >
+          "Use list prices"
+        </button>
+        <button type="button" on.click={on.close()}>"Cancel"</button>
+        <button class="primary">"Apply"</button>
+      </footer>
+    </form>
+  </dialog.AlertDialog>
+}
+
+view QuoteTable(edit quotes: List<Price?>) {
+  live columns = [
+    data_table.column("product", "Product", sortable: false, cell_class: "wrap"),
+    data_table.column("list_price", "List price", sortable: false),
+    data_table.column("quote", "Quote ($)", numeric: true, has_data: false),
+  ]
+  live table = data_table.table(rows, row => row.product.name, @columns)
+
+  <data_table.Table class="prices" table={@table} label="Prices" cards={false}>
+    view cell(row, field) {
+      match field {
+        "product" => <span data-tip={app_names(row.product.apps())}>{row.product.label}</span>
+        "list_price" => "{dollars(row.list_price)}"
+        else => <input
+          inputmode="numeric"
+          aria-label="Quote for {row.product.label}"
+          value={edit @quotes[Int(row.product)]}
+        />
+      }
+    }
+  </data_table.Table>
+}

@@ -1,0 +1,36 @@
+import test_tabs { css }
+import ../helpers { headline, open_example }
+
+with test_tabs
+
+test "a quote changes the covers and both bills, until the list prices are restored" {
+  tab = open_example()
+  tab.click("Try a quote")
+  tab.type("Quote for Studio Suite", "400")
+  tab.click("Apply")
+
+  // Two seats each cost $190 less, and DES-01 no longer saves $110 by moving to Press Pack.
+  expect tab.texts(css("#figures dd")) == ["$2,680", "$1,750", "$400"]
+  expect tab.texts(css("#spending-studio_suite")) == ["Studio Suite $400 $800 → $800 2 → 2"]
+  expect tab.texts(css("#combinations button"))[2] == "1 Studio Suite $400"
+  tab.click("Edit 1 quote")
+  expect tab.value("Quote for Studio Suite") == "400"
+  tab.click("Use list prices")
+  expect headline(tab) == "Stop paying $1,040 a year"
+}
+
+test "a price that makes no sense stops the form, and Cancel forgets all of it" {
+  tab = open_example()
+  tab.click("Try a quote")
+  tab.type("Quote for Gantry", "500")
+  for mistake in ["0", "-5", "12.50", "ten", "10000"] {
+    tab.type("Quote for Quill", mistake)
+    tab.click("Apply")
+    expect tab.count(css("dialog")) == 1
+  }
+
+  tab.click(css("dialog button", text: "Cancel"))
+  expect headline(tab) == "Stop paying $1,040 a year"
+  tab.click("Try a quote")
+  expect tab.value("Quote for Gantry") == ""
+}
