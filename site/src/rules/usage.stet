@@ -11,8 +11,10 @@ pub data AppUsage { key app: App, used: Int, idle: Int, unknown: Int }
 pub fn AppUsage.installed(self) -> Int { @used + @idle + @unknown }
 
 pub fn usage_by_app(fleet: [Advice], filter: Filter) -> List<AppUsage> {
+  var one_app = copy filter
   App.all.map(app => {
-    holders = Filter { ..filter, apps: [app] }.select(fleet)
+    one_app.apps = [app]
+    holders = one_app.select(fleet)
     used = holders.count(advice => advice.used.has(app))
     unknown = holders.count(advice => advice.verdict == :unknown)
     AppUsage { app, used, idle: holders.size - used - unknown, unknown }

@@ -8,6 +8,7 @@ import ../rules/steps { Action }
 import ../rules/totals { Bill, Renewal }
 import ../state/office
 import ../state/selection
+import ./download { DownloadButton }
 import ./panel { Panel }
 import ./saving { Saving }
 import ./savings_chart { SavingsChart }
@@ -33,6 +34,7 @@ pub view Renewals() {
     title="Savings by renewal date"
     hint="A paid seat saves nothing until it renews. Its replacement is bought on the day it's first needed, so one date may cost more."
   >
+    view button() { <DownloadButton/> }
     if not @renewals.is_empty() { <SavingsChart renewals={@renewals}/> }
     <RenewalTable rows={@renewals.map(row_for)}/>
   </Panel>

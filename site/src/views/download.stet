@@ -1,0 +1,53 @@
+// The selected machines' cancellations and purchases, as a spreadsheet to work through.
+import browser
+import csv
+import icons { Icon }
+import ../rules/advice { Advice }
+import ../state/office
+import ../state/selection
+
+const headings: List<Text> = [
+  "Date", "Action", "Product", "Workstation", "Owner", "Department", "Saving (USD)",
+]
+
+pub view DownloadButton() {
+  live has_changes = selection.bill.steps.any(step => step.action != :renew)
+
+  <button
+    class="primary"
+    disabled={not @has_changes}
+    on.click={Files.download(File([plan_csv(selection.advice)], "seat-plan-{office.today}.csv"))}
+  >
+    <Icon name={icons.download}/>
+    "Download the plan"
+  </button>
+}
+
+fn plan_csv(fleet: [Advice]) -> Text {
+  var writer = csv.Writer.for_people(',')
+  writer.write_row(headings)
+
+  // Each row begins with a date such as 2027-05-01, so sorting the text puts them in date order.
+  for row in fleet.flat_map(advice => rows_for(advice)).sorted() { writer.write_row(row) }
+
+  writer.take_text()
+}
+
+fn rows_for(advice: Advice) -> List<List<Text>> {
+  machine = advice.machine
+  var rows = List<List<Text>>()
+  for step in advice.steps {
+    if step.action == :renew { continue }
+    rows.push([
+      "{office.date_in(step.day)}",
+      step.action.label,
+      step.product.label,
+      machine.name,
+      machine.owner,
+      machine.department.label,
+      "{step.saving()}",
+    ])
+  }
+
+  rows
+}
