@@ -1,5 +1,5 @@
 import test_tabs { css, open_tab }
-import ./helpers { headline }
+import ./helpers { choose, choose_period, headline, open_example }
 
 with test_tabs
 
@@ -14,4 +14,29 @@ test "the full office is the same after a look at the example, until another is 
   tab.click("Invent another")
   expect tab.has_text(css(".masthead"), "of 240 workstations")
   expect headline(tab) != first
+}
+
+test "the office, the period and the quotes outlast a reload" {
+  tab = open_example()
+  choose_period(tab, 30)
+  tab.click("Try a quote")
+  tab.type("Quote for Gantry", "300")
+  tab.click("Apply")
+  tab.reload()
+  expect headline(tab) == "Stop paying $1,470 a year"
+}
+
+test "a selection outlasts a change of period" {
+  tab = open_example()
+  choose(tab, "Design")
+  choose_period(tab, 30)
+  expect headline(tab) == "Stop paying $330 a year"
+}
+
+test "settings that can't be read give the first office" {
+  tab = open_tab("/")
+  first = headline(tab)
+  tab.store(:local, "settings", `{"seed": 7, "period": "fortnight"}`)
+  tab.reload()
+  expect headline(tab) == first
 }

@@ -1,5 +1,7 @@
-// The office that's on show, and the settings that its advice depends on.
+// The office that's on show, and the settings that its advice depends on, which the browser keeps.
+import json { Json }
 import locale
+import storage
 import time
 import ../offices/example { example_office }
 import ../offices/invent { invent_office }
@@ -15,11 +17,22 @@ pub table Period | days: DaysAgo {
   year           | 365
 }
 
+data Settings {
+  is_example: Bool = false,
+  seed: Int = 1,
+  period: Period = :quarter,
+  prices: Prices = Prices {},
+}
+
+Settings is Json
+
 pub var today = locale.local_date(Clock.now()) else panic("the clock is outside the calendar")
-pub var is_example = false
-pub var seed = 1
-pub var period = Period.quarter
-pub var prices = Prices {}
+
+live settings = storage.slot("settings", Settings {})
+pub live is_example = @settings.value.is_example
+pub live seed = @settings.value.seed
+pub live period = @settings.value.period
+pub live prices = @settings.value.prices
 
 live machines = if @is_example { example_office(@today) } else { invent_office(@seed, @today) }
 
@@ -34,13 +47,15 @@ pub fn date_in(days: Int) -> time.Date {
   @today.plus_days(days) else panic("the calendar has ended")
 }
 
-pub fn choose_period(choice: Period) { @period = choice }
+pub fn choose_period(choice: Period) { @settings.change(it => it.period = choice) }
 
-pub fn set_prices(quoted: Prices) { @prices = quoted }
+pub fn set_prices(quoted: Prices) { @settings.change(it => it.prices = copy quoted) }
 
-pub fn show_example(is_shown: Bool) { @is_example = is_shown }
+pub fn show_example(is_shown: Bool) { @settings.change(it => it.is_example = is_shown) }
 
 pub fn invent_another() {
-  @seed += 1
-  @is_example = false
+  @settings.change(it => {
+    it.seed += 1
+    it.is_example = false
+  })
 }
