@@ -15,6 +15,9 @@
 
 html, body { background: var(--paper); font-variant-numeric: tabular-nums }
 
+/* The focus has to scroll clear of the selection bar. */
+html { scroll-padding-top: 3.5rem }
+
 .dashboard { max-width: 92rem; margin-inline: auto; padding: 0 clamp(0.6rem, 2vw, 1.75rem) 2.5rem }
 .dashboard > main { display: grid; grid-template-columns: minmax(0, 1fr); gap: 0.9rem }
 
@@ -23,9 +26,15 @@ html, body { background: var(--paper); font-variant-numeric: tabular-nums }
 .masthead h1 { margin: 0; font-size: 1.15rem }
 .masthead p { margin: 0; font-size: 0.8rem }
 
+.rules { display: grid; grid-template-columns: repeat(auto-fit, minmax(16rem, 1fr)); gap: 0.8rem 2.5rem; padding: 1.4rem 1.15rem 0; font-size: 0.82rem }
+.rules p { margin: 0; color: var(--muted-foreground) }
+.rules b { display: block; color: var(--foreground) }
+
 /* The panels, and the parts that several charts share. */
 .panels { display: flex; flex-wrap: wrap; gap: 0.9rem }
-.panels > .panel { flex: 1 1 25rem }
+.panels > .panel { flex: 1 1 23.5rem }
+.panels > #last-use { flex-grow: 2 }
+.panels > #spending { flex-grow: 1.5 }
 
 .panel {
   display: flex;
@@ -38,9 +47,9 @@ html, body { background: var(--paper); font-variant-numeric: tabular-nums }
   background: var(--card);
 }
 
-.panel h2 { margin: 0; font-size: 1rem }
-.panel > header { display: flex; align-items: start; justify-content: space-between; gap: 1rem }
-.panel > header button { flex: none }
+.panel > header > div h2 { margin: 0; font-size: 1rem }
+.panel > header { display: flex; flex-wrap: wrap; align-items: start; gap: 0.5rem 1rem }
+.panel > header > div { flex: 1 1 13rem }
 .panel > header > div p { margin: 0.1rem 0 0; font-size: 0.8rem }
 
 .choices { display: grid; flex: 1; grid-template-columns: minmax(0, 1fr); gap: 1px; margin-inline: -0.45rem }

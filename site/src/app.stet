@@ -1,6 +1,7 @@
 import icons { Icon }
 import locale
 import widgets/tooltips
+import ./rules/machine { longest_silence }
 import ./state/office
 import ./views/applications { Applications }
 import ./views/combinations { Combinations }
@@ -30,6 +31,7 @@ view Page() {
       <Renewals/>
       <Workstations/>
     </main>
+    <Rules/>
     <tooltips.Tooltips/>
   </div>
 }
@@ -53,4 +55,21 @@ view Masthead() {
     </div>
     <button on.click={office.invent_another()}><Icon name={icons.dices}/>"Invent another"</button>
   </header>
+}
+
+view Rules() {
+  <footer class="rules">
+    <p>
+      <b>"Whatever was used stays covered."</b>
+      "One launch within the period keeps an application. Brushing and clicking choose machines, and never change their advice."
+    </p>
+    <p>
+      <b>"Silence isn't a saving."</b>
+      "A machine with no report for more than {longest_silence} days is unknown, and all its seats are renewed."
+    </p>
+    <p>
+      <b>"A paid seat runs to its renewal."</b>
+      "There are no refunds. The figures compare the next twelve months' bills, with and without the changes."
+    </p>
+  </footer>
 }

@@ -40,3 +40,11 @@ test "settings that can't be read give the first office" {
   tab.reload()
   expect headline(tab) == first
 }
+
+test "the page fits a phone" {
+  tab = open_tab("/")
+  tab.resize(360, 800)
+  for part in ["html", "#last-use", "#applications", "#departments", "#spending", "#renewals"] {
+    expect not tab.overflows_horizontally(css(part))
+  }
+}

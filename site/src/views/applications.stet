@@ -13,7 +13,7 @@ pub view Applications() {
   <Panel
     id="applications"
     title="Applications"
-    hint="How many installs are used. Click to select where one is installed."
+    hint="Installs in use. Click one to select where it's installed."
   >
     <div class="choices" class.has-choice={not selection.filter.apps.is_empty()}>
       for usage in @rows { <AppRow usage={usage} most={@most}/> }

@@ -4,7 +4,8 @@
 .squares i { transition: background-color 0.2s, opacity 0.2s }
 .squares .left-out { opacity: 0.13 }
 
-.legend { gap: 0; margin-inline: -0.35rem }
-.legend button { display: flex; align-items: center; gap: 0.3rem; padding: 0.25rem 0.35rem; border-radius: 6px; font: inherit }
+.legend { justify-content: space-between; gap: 0; margin-inline: -0.35rem }
+.legend button { display: grid; grid-template-columns: auto auto; align-items: center; gap: 0 0.3rem; padding: 0.25rem 0.35rem; border-radius: 6px; font: inherit }
+.legend span { grid-column: 2; color: var(--foreground); font-weight: 600; text-align: start }
 .legend button:hover { background: var(--secondary) }
 .legend button[aria-pressed="true"] { background: var(--selected); box-shadow: inset 0 0 0 1px var(--used); color: var(--foreground) }

@@ -34,7 +34,7 @@ view DepartmentRow(department: Department) {
   >
     <b>{department.label}</b>
     <span class="squares">
-      for advice in @members key advice.machine.name {
+      for advice in @members.sorted_by(it => Int(it.verdict)) key advice.machine.name {
         <i class="swatch {advice.verdict.name}" class.left-out={not @filter.matches(advice)}></i>
       }
     </span>
@@ -54,7 +54,8 @@ view VerdictLegend() {
         on.click={selection.toggle_verdict(verdict)}
       >
         <i class="swatch {verdict.name}"></i>
-        "{verdict.label} {@fleet.count(advice => advice.verdict == verdict)}"
+        "{verdict.label} "
+        <span>"{@fleet.count(advice => advice.verdict == verdict)}"</span>
       </button>
     }
   </div>

@@ -1,7 +1,7 @@
-.dots { display: grid; grid-auto-flow: column; grid-auto-columns: 16px; justify-items: center; isolation: isolate; print-color-adjust: exact }
+.dots { display: grid; grid-auto-flow: column; grid-auto-columns: 16px; justify-items: center; print-color-adjust: exact }
 
 i { position: relative; width: 10px; height: 10px; border-radius: 50%; background: var(--accent) }
 i.filled { background: var(--foreground) }
-i.joined::before { content: ""; position: absolute; z-index: -1; top: 4px; right: 5px; width: 16px; height: 2px; background: var(--foreground) }
+i.joined::before { content: ""; position: absolute; top: 4px; right: 5px; width: 16px; height: 2px; background: var(--foreground) }
 
 .headings span { writing-mode: vertical-rl; rotate: 180deg; line-height: 1 }

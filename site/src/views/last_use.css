@@ -16,7 +16,7 @@
 .band { display: grid; grid-template-rows: 1fr 2.1rem; padding-top: 2.6rem; text-align: center }
 .band.brushed { background: var(--selected); box-shadow: inset 0 -2px var(--used) }
 .band.left-out .plot { opacity: 0.35 }
-.band small { padding-top: 0.25rem; border-top: 1px solid var(--border); color: var(--muted-foreground); font-size: min(0.66rem, 2.3vw); line-height: 1.15 }
+.band small { padding-top: 0.25rem; border-top: 1px solid var(--border); color: var(--muted-foreground); font-size: min(0.62rem, 2.3vw); line-height: 1.15 }
 
 .plot { position: relative }
 .plot i { position: absolute; inset: auto 2px 0; border-radius: 3px 3px 0 0; background: var(--tone); font-style: normal; transition: height 0.2s; print-color-adjust: exact }

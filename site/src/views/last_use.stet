@@ -14,7 +14,7 @@ pub view LastUse() {
   <Panel
     id="last-use"
     title="Days since last use"
-    hint="Installs on reporting machines. Drag across to select their machines."
+    hint="Drag across these installs to select their machines."
   >
     <Histogram/>
     <BrushSlider/>

@@ -3,6 +3,6 @@ li { display: grid; grid-template-columns: 1rem 3.8rem minmax(0, 1fr) 5.4rem; al
 
 svg { width: 100%; height: 26px; border-radius: 4px; background: var(--secondary) }
 .shade { fill: var(--tone, var(--used)); opacity: 0.18 }
-.tick { fill: var(--tone) }
+.tick { fill: var(--tone); stroke: var(--tone); stroke-width: 0.7px; vector-effect: non-scaling-stroke }
 
 .axis { justify-content: space-between; margin-inline: 5.8rem 5.9rem }

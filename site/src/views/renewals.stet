@@ -45,9 +45,9 @@ view RenewalTable(rows: List<Row>) {
     data_table.column("date", "Date"),
     data_table.column("cancel", "Cancel", sortable: false, cell_class: "wrap"),
     data_table.column("buy", "Buy", sortable: false, cell_class: "wrap"),
-    data_table.column("current", "If all renew"),
-    data_table.column("advised", "Recommended"),
-    data_table.column("saving", "Saving"),
+    data_table.column("current", "If all renew", cell_class: "wide-only"),
+    data_table.column("advised", "Recommended", cell_class: "wide-only"),
+    data_table.column("saving", "Saving", cell_class: "card-top"),
     data_table.column("so_far", "Saved so far"),
   ]
   live table = data_table.table(rows, row => "{row.date}", @columns, default_sort: "date")

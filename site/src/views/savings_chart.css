@@ -14,5 +14,8 @@ b { padding: 0 0 2px 12px; font-size: 0.8rem; white-space: nowrap }
 .months { position: relative; height: 1.4rem; color: var(--muted-foreground); font-size: min(0.76rem, 2.4vw) }
 .months span { position: absolute; padding: 0.3rem 0 0 0.25em; border-left: 1px solid var(--border) }
 
-/* A step that's too narrow for its figure leaves it to the table. */
-@container (max-width: 4.1rem) { b { display: none } }
+/* A step that's too narrow for its figure leaves it to the table, unless it has the final total. */
+@container (max-width: 4.1rem) {
+  b { display: none }
+  .stair:last-child b { display: block; inset-inline: auto 0 }
+}

@@ -8,7 +8,10 @@ import ./words { app_names, outcome }
 pub view SelectionBar() {
   <div id="selection" tabindex="-1">
     <p role="status">
-      <b>"{selection.advice.size} of {office.advice.size} workstations"</b>
+      <b>
+        "{selection.advice.size} of {office.advice.size}"
+        <span class="wide-only">" workstations"</span>
+      </b>
       " · {outcome(selection.bill.saving())}"
     </p>
     if selection.filter.brush is some(brush) {

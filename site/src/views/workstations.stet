@@ -29,7 +29,7 @@ pub view Workstations() {
   var opened: Text? = none
   live rows = selection.advice.map(row_for)
   live columns = [
-    data_table.column("name", "Workstation", also_shows: ["owner"]),
+    data_table.column("name", "Workstation", cell_class: "wrap", also_shows: ["owner"]),
     data_table.column("department", "Department"),
     data_table.column("apps", "Installed", has_data: false),
     data_table.column("verdict", "Advice"),
