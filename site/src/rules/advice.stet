@@ -2,7 +2,7 @@
 import ./catalog { App, Prices, Product, includes }
 import ./cover { cheapest_cover, cost, covers, nothing_is_cheaper }
 import ./machine { DaysAgo, DaysAhead, Machine }
-import ./steps { Step, due_by, is_licensed, saved_by, steps_to }
+import ./steps { Step, due_by, is_licensed, saved_by, saves_only_at_renewal, steps_to }
 
 pub table Verdict | label: Str   | meaning: Str {
   trim            | "Trim"       | "It has seats that it doesn't need."
@@ -47,7 +47,9 @@ pub fn advise(machine: Machine, period: DaysAgo, prices: Prices) -> Advice {
 
   claim is_silent or nothing_is_cheaper(result.cover, result.used, prices)
 
-  // By any day, no more has been saved than the price of the seats that have come up for renewal.
+  // Each saving falls on its own seat's renewal day. By any day, no more has been saved than the
+  // price of the seats that have come up for renewal.
+  claim saves_only_at_renewal(result.steps, machine.seats)
   claim every day: DaysAhead {
     saved_by(result.steps, day) <= due_by(machine.seats, prices, day)
   }

@@ -44,10 +44,18 @@ pub spec fn due_by(seats: [Seat], prices: Prices, day: Int) -> Int {
   seats.sum(seat => if seat.renewal <= day { prices.price(seat.product) } else { 0 })
 }
 
+pub spec fn saves_only_at_renewal(steps: [Step], seats: [Seat]) -> Bool {
+  every step in steps {
+    step.saving() <= 0
+      or any seat in seats { seat.product == step.product and seat.renewal == step.day }
+  }
+}
+
 pub fn steps_to(cover: [Product], seats: [Seat], used: [App], prices: Prices) -> List<Step> {
   proved require covers(cover, used)
   claim result.sum(step => step.current_cost()) == seats.sum(seat => prices.price(seat.product))
   claim result.sum(step => step.advised_cost()) == cost(cover, prices)
+  claim saves_only_at_renewal(result, seats)
   claim every day: DaysAhead { saved_by(result, day) <= due_by(seats, prices, day) }
   claim every app in used {
     every day: DaysAhead { is_licensed(result, app, day) }
@@ -64,6 +72,7 @@ pub fn steps_to(cover: [Product], seats: [Seat], used: [App], prices: Prices) ->
 fn decide_renewals(cover: [Product], seats: [Seat], prices: Prices) -> (List<Step>, List<Product>) {
   claim result.0.sum(step => step.current_cost()) == seats.sum(seat => prices.price(seat.product))
   claim result.0.sum(step => step.advised_cost()) + cost(result.1, prices) == cost(cover, prices)
+  claim saves_only_at_renewal(result.0, seats)
   claim every day: DaysAhead { saved_by(result.0, day) <= due_by(seats, prices, day) }
   claim every product in cover { result.1.has(product) or renews(result.0, product) }
 
