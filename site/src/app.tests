@@ -48,3 +48,18 @@ test "the page fits a phone" {
     expect not tab.overflows_horizontally(css(part))
   }
 }
+
+test "two tabs keep each other's settings" {
+  first = open_example()
+  second = open_tab("/")
+  first.click("Try a quote")
+  first.type("Quote for Gantry", "300")
+  choose_period(second, 30)
+  first.click("Apply")
+  expect [headline(first), headline(second)].all(text => text == "Stop paying $1,470 a year")
+}
+
+test "random clicking and typing breaks nothing" {
+  set_time_limit(120s)
+  open_example().run_random_steps(80)
+}

@@ -1,4 +1,4 @@
-import test_tabs { BrowserTab, css }
+import test_tabs { BrowserTab, css, open_blank_tab }
 import ../helpers { choose, choose_period, open_example, status }
 import ../rules/age { Age }
 import ../state/office { Period }
@@ -78,4 +78,15 @@ test "the slider moves the brush, holds at least one band, and follows the chip"
   expect chips(tab) == ["Never used"]
   tab.click("Remove Never used")
   expect (tab.value("Start of range"), tab.value("End of range")) == ("0", "12")
+}
+
+test "a finger brushes too" {
+  tab = open_blank_tab()
+  tab.add_touch_screen()
+  tab.visit("/")
+  width = tab.bounding_box(css("#histogram")).width
+  tab.finger_down(css("#histogram"), width * 0.62, 100.0)
+  tab.finger_move(css("#histogram"), width * 0.98, 100.0)
+  tab.finger_up()
+  expect chips(tab) == ["Unused for 91+ days"]
 }
