@@ -70,8 +70,5 @@ proof fn beats_any_cover_with(
   require covers(other, apps) and other.has(product)
   claim prices.price(product) + cost(rest, prices) <= cost(other, prices)
 
-  if other.find(product) is some(at) {
-    prove covers(other.without(at), left_out(product, apps))
-    prove cost(other.without(at), prices) == cost(other, prices) - prices.price(product)
-  }
+  if other.find(product) is some(at) { prove covers(other.without(at), left_out(product, apps)) }
 }

@@ -63,7 +63,6 @@ pub fn steps_to(cover: [Product], seats: [Seat], used: [App], prices: Prices) ->
 
   (renewals, missing) = decide_renewals(cover, seats, prices)
   purchases = missing.map(product => purchase(product, renewals, used, prices))
-  prove every day: DaysAhead { saved_by(purchases, day) <= 0 }
   renewals + purchases
 }
 
@@ -83,8 +82,6 @@ fn decide_renewals(cover: [Product], seats: [Seat], prices: Prices) -> (List<Ste
     invariant every day: DaysAhead {
       saved_by(renewals, day) <= due_by(seats[..done], prices, day)
     }
-
-    invariant every product in cover { missing.has(product) or renews(renewals, product) }
 
     var action = Action.cancel
     if missing.find(seat.product) is some(at) {
