@@ -54,7 +54,7 @@ pub fn cheapest_cover(apps: [App], prices: Prices) -> List<Product> {
   best
 }
 
-fn left_out(product: Product, apps: [App]) -> List<App> {
+pub fn left_out(product: Product, apps: [App]) -> List<App> {
   apps.filter(app => not includes(product, app))
 }
 

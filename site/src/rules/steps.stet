@@ -1,6 +1,6 @@
 // Turns a cover into dated steps: which seats to renew or cancel, and when to buy the new ones.
 import ./catalog { App, Price, Prices, Product, includes }
-import ./cover { cost, covers }
+import ./cover { cost, covers, left_out }
 import ./machine { DaysAhead, Seat }
 
 pub table Action | label: Str {
@@ -62,8 +62,7 @@ pub fn steps_to(cover: [Product], seats: [Seat], used: [App], prices: Prices) ->
   }
 
   (renewals, missing) = decide_renewals(cover, seats, prices)
-  purchases = missing.map(product => purchase(product, renewals, used, prices))
-  renewals + purchases
+  renewals + plan_purchases(missing, renewals, used, prices)
 }
 
 // Renews each seat that the cover has a place for, and cancels the rest, including a second seat
@@ -98,6 +97,34 @@ fn decide_renewals(cover: [Product], seats: [Seat], prices: Prices) -> (List<Ste
 
 spec fn renews(steps: [Step], product: Product) -> Bool {
   any step in steps { step.action == :renew and step.product == product }
+}
+
+// If two new seats share an application, only the first has to be bought in time for it.
+fn plan_purchases(missing: [Product], renewals: [Step], used: [App], prices: Prices) -> List<Step> {
+  claim every step in result { step.action == :buy }
+  claim result.sum(step => step.advised_cost()) == cost(missing, prices)
+  claim every app in used {
+    if any product in missing { includes(product, app) } { has_no_gap(renewals, result, app) }
+  }
+
+  var purchases = List<Step>(), waiting: List<App> = used
+  for done, product in missing {
+    invariant every app in used { waiting.has(app) or has_no_gap(renewals, purchases, app) }
+    invariant every app in waiting {
+      every bought in missing[..done] { not includes(bought, app) }
+    }
+
+    purchases.push(purchase(product, renewals, waiting, prices))
+    waiting = left_out(product, waiting)
+  }
+
+  purchases
+}
+
+spec fn has_no_gap(renewals: [Step], purchases: [Step], app: App) -> Bool {
+  every day: DaysAhead {
+    is_licensed(renewals, app, day) or is_licensed(purchases, app, day)
+  }
 }
 
 // A new seat is bought on the first day that one of its applications would have no license.

@@ -40,3 +40,10 @@ test "a second seat of the same product is canceled" {
   expect described([:quill], [(:quill, 30), (:quill, 60)], [:quill])
     == ["renew quill on 30: 0", "cancel quill on 60: 90"]
 }
+
+test "an application that two new bundles share only hurries one of them" {
+  seats = [(Product.podium, 10), (Product.planner_pack, 80), (Product.press_pack, 120)]
+  steps =
+    described([:office_suite, :pitch_kit], seats, [:quill, :tally, :podium, :flowline, :stencil])
+  expect steps[3..] == ["buy office_suite on 10: -180", "buy pitch_kit on 80: -340"]
+}
