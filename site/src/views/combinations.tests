@@ -9,6 +9,7 @@ test "each combination has its number of machines and its cheapest cover" {
   expect tab.texts(css("#combinations button .cover"))
     == ["Office Suite", "Quill + Podium", "Press Pack", "Quill + Flowline", "Office Suite"]
   expect tab.texts(css("#combinations .price")) == ["$180", "$170", "$480", "$240", "$180"]
+  expect tab.attribute(css("#combinations button:last-of-type .used"), "style") == "width: 50%;"
   dots = "#combinations [aria-label='Quill, Podium'] .filled"
   expect [1, 2, 3, 4].map(at => tab.count(css("{dots}:nth-child({at})"))) == [1, 0, 1, 0]
 }

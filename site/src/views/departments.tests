@@ -17,6 +17,7 @@ test "departments add up, and a second click or a chip takes one away" {
   choose(tab, "Sales")
   choose(tab, "Engineering")
   expect status(tab) == "3 of 7 workstations · saves $670 a year"
+  expect tab.texts(css("#figures dd")) == ["$1,260", "$590", "$0"]
   expect tab.texts(css("#periods small")) == ["$820", "$820", "$670", "$670", "$350"]
   choose(tab, "Sales")
   expect headline(tab) == "Budget $150 more a year"

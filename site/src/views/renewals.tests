@@ -27,6 +27,8 @@ test "the staircase is flat until a seat renews, and dips below zero when a bund
   expect tab.texts(css(".stair")) == ["$0", "−$90", "$20", "$260"]
 
   // The scale runs from −$90 to $260, and October 1 is day 214 of 396.
+  expect tab.texts(css(".months span"))[6] == "Oct"
+  expect style_of(tab, ".months span:nth-child(7)") == "left: 54%;"
   expect style_of(tab, ".zero") == "bottom: 25.7%;"
   expect style_of(tab, ".stair:nth-child(3) .total") == "bottom: 0%; height: 25.7%;"
   expect style_of(tab, ".stair:last-child") == "left: 54%; right: 0%;"

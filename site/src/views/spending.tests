@@ -5,6 +5,7 @@ with test_tabs
 
 test "each product shows its spending and its seats, now and as recommended" {
   tab = open_example()
+  tab.resize(1440, 900)
   expect tab.texts(css("#spending .line:not(.muted, .chart-head)")) == [
     "All Access $990 $990 → $0 1 → 0",
     "Office Suite $180 $360 → $540 2 → 3",
@@ -16,6 +17,8 @@ test "each product shows its spending and its seats, now and as recommended" {
     "Flowline $150 $0 → $150 0 → 1",
     "Gantry $240 $240 → $0 1 → 0",
   ]
+  expect tab.attribute(css("#spending-pitch_kit .dots"), "aria-label")
+    == "Podium, Flowline, Stencil"
 }
 
 test "the bars follow the selection, and share one scale" {
