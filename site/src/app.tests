@@ -47,6 +47,9 @@ test "the page fits a phone" {
   for part in ["html", "#last-use", "#applications", "#departments", "#spending", "#renewals"] {
     expect not tab.overflows_horizontally(css(part))
   }
+
+  tab.click("Try a quote")
+  expect not tab.overflows_horizontally(css(".prices"))
 }
 
 test "two tabs keep each other's settings" {

@@ -52,7 +52,7 @@ pub view QuotesDialog(on.close) {
 
 view QuoteTable(edit quotes: List<Price?>) {
   live columns = [
-    data_table.column("product", "Product", sortable: false, cell_class: "wrap"),
+    data_table.column("product", "Product", sortable: false),
     data_table.column("list_price", "List price", sortable: false),
     data_table.column("quote", "Quote ($)", numeric: true, has_data: false),
   ]

@@ -17,6 +17,6 @@
 }
 
 #selection > * { flex: none }
-.link { position: sticky; right: -0.25rem; align-self: stretch; padding-inline: 0.5rem; border-radius: 0; background: var(--paper) }
+.link { position: sticky; right: -0.25rem; align-self: stretch; padding-inline: 0.5rem; border-radius: 0; background: var(--paper); box-shadow: -0.6rem 0 0.6rem var(--paper) }
 p { margin: 0 0.5rem 0 0 }
 .filter-chip { border-radius: 1rem; background: var(--selected); box-shadow: inset 0 0 0 1px var(--used) }
