@@ -2,7 +2,9 @@
 import ./catalog { App, Prices, Product, includes }
 import ./cover { cheapest_cover, cost, covers, nothing_is_cheaper }
 import ./machine { DaysAgo, DaysAhead, Machine }
-import ./steps { Step, due_by, is_licensed, saved_by, saves_only_at_renewal, steps_to }
+import ./steps {
+  Step, due_by, is_licensed, seats_after, saved_by, saves_only_at_renewal, seats_decided, steps_to,
+}
 
 pub table Verdict | label: Str   | meaning: Str {
   trim            | "Trim"       | "It has seats that it doesn't need."
@@ -31,6 +33,15 @@ pub fn advise(machine: Machine, period: DaysAgo, prices: Prices) -> Advice {
   claim result.machine == machine
   claim result.current_cost() == machine.seats.sum(seat => prices.price(seat.product))
   claim result.advised_cost() == cost(result.cover, prices)
+
+  // Each seat that the machine holds is renewed or canceled once, on its own day, and no other seat
+  // is. What's renewed and bought is exactly the cover, and each step is at its product's price.
+  claim seats_decided(result.steps) == machine.seats
+  claim every product: Product {
+    seats_after(result.steps, product) == result.cover.count_of(product)
+  }
+
+  claim every step in result.steps { step.price == prices.price(step.product) }
 
   // A machine that has stopped reporting is unknown, and nothing about it changes.
   spec is_silent = machine.last_report > 14

@@ -51,8 +51,23 @@ pub spec fn saves_only_at_renewal(steps: [Step], seats: [Seat]) -> Bool {
   }
 }
 
+// The seats that the steps renew or cancel, each with the day on which that's done.
+pub spec fn seats_decided(steps: [Step]) -> [Seat] {
+  steps
+    .filter(step => step.action != :buy)
+    .map(step => Seat { product: step.product, renewal: step.day })
+}
+
+// How many seats of the product the machine holds, once every step has been taken.
+pub spec fn seats_after(steps: [Step], product: Product) -> Int {
+  steps.count(step => step.action != :cancel and step.product == product)
+}
+
 pub fn steps_to(cover: [Product], seats: [Seat], used: [App], prices: Prices) -> List<Step> {
   proved require covers(cover, used)
+  claim seats_decided(result) == seats
+  claim every product: Product { seats_after(result, product) == cover.count_of(product) }
+  claim every step in result { step.price == prices.price(step.product) }
   claim result.sum(step => step.current_cost()) == seats.sum(seat => prices.price(seat.product))
   claim result.sum(step => step.advised_cost()) == cost(cover, prices)
   claim saves_only_at_renewal(result, seats)
@@ -68,6 +83,15 @@ pub fn steps_to(cover: [Product], seats: [Seat], used: [App], prices: Prices) ->
 // Renews each seat that the cover has a place for, and cancels the rest, including a second seat
 // of the same product. Also returns the part of the cover that no seat fills.
 fn decide_renewals(cover: [Product], seats: [Seat], prices: Prices) -> (List<Step>, List<Product>) {
+  claim every step in result.0 {
+    step.action != :buy and step.price == prices.price(step.product)
+  }
+
+  claim seats_decided(result.0) == seats
+  claim every product: Product {
+    seats_after(result.0, product) + result.1.count_of(product) == cover.count_of(product)
+  }
+
   claim result.0.sum(step => step.current_cost()) == seats.sum(seat => prices.price(seat.product))
   claim result.0.sum(step => step.advised_cost()) + cost(result.1, prices) == cost(cover, prices)
   claim saves_only_at_renewal(result.0, seats)
@@ -101,7 +125,11 @@ spec fn renews(steps: [Step], product: Product) -> Bool {
 
 // If two new seats share an application, only the first has to be bought in time for it.
 fn plan_purchases(missing: [Product], renewals: [Step], used: [App], prices: Prices) -> List<Step> {
-  claim every step in result { step.action == :buy }
+  claim every step in result {
+    step.action == :buy and step.price == prices.price(step.product)
+  }
+
+  claim every product: Product { seats_after(result, product) == missing.count_of(product) }
   claim result.sum(step => step.advised_cost()) == cost(missing, prices)
   claim every app in used {
     if any product in missing { includes(product, app) } { has_no_gap(renewals, result, app) }
