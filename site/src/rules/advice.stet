@@ -1,6 +1,6 @@
 // The recommendation for one machine. The brief's three rules are claimed here, on `advise`.
 import ./catalog { App, Prices, Product, includes }
-import ./cover { cheapest_cover, cost, covers, nothing_is_cheaper }
+import ./cover { cheapest_cover, cost, covers, no_tie_buys_less, nothing_is_cheaper }
 import ./machine { DaysAgo, DaysAhead, Machine }
 import ./steps {
   Step, due_by, is_licensed, seats_after, saved_by, saves_only_at_renewal, seats_decided, steps_to,
@@ -58,6 +58,15 @@ pub fn advise(machine: Machine, period: DaysAgo, prices: Prices) -> Advice {
 
   claim is_silent or nothing_is_cheaper(result.cover, result.used, prices)
 
+  // Of the covers that tie for cheapest, it's one that needs the least spent on new seats, and a
+  // product that's held is never bought again.
+  claim is_silent or no_tie_buys_less(result.cover, result.used, machine.products(), prices)
+  claim every step in result.steps {
+    if step.action == :buy {
+      every seat in machine.seats { seat.product != step.product }
+    }
+  }
+
   // Each saving falls on its own seat's renewal day. By any day, no more has been saved than the
   // price of the seats that have come up for renewal.
   claim saves_only_at_renewal(result.steps, machine.seats)
@@ -77,13 +86,12 @@ pub fn advise(machine: Machine, period: DaysAgo, prices: Prices) -> Advice {
 
   used = machine.used_apps(period)
   held = machine.products()
-  cheapest = cheapest_cover(used, prices)
+  cheapest = cheapest_cover(used, prices, held: held)
   verdict = judge(held, cheapest, used, prices)
   cover = if verdict == :keep { held } else { cheapest }
   Advice { machine, verdict, steps: steps_to(cover, machine.seats, used, prices), used, cover }
 }
 
-// In a tie, the seats that the machine holds win, since a change that saves nothing is only work.
 fn judge(held: [Product], cheapest: [Product], used: [App], prices: Prices) -> Verdict {
   if not covers(held, used) { return :unlicensed }
   if prices.total(held) <= prices.total(cheapest) { return :keep }

@@ -57,6 +57,28 @@ test "a tie changes nothing, whichever side of it the machine is on" {
     == (:keep, [:office_suite], 0)
 }
 
+test "some of a machine's seats win a tie, even when its other seats change" {
+  var prices = Prices {}
+  prices.quotes[:office_suite] = 200
+  last_uses: List<(App, Int)> = [(:quill, 0), (:tally, 0)]
+  sides: List<List<Product>> = [[:quill, :tally], [:office_suite]]
+  for tied in sides {
+    with_idle_seat = machine_with(tied + [:reel], last_uses)
+    expect outcome(with_idle_seat, prices: prices) == (:trim, tied, 320)
+    with_unlicensed_use = machine_with(tied, last_uses + [(:reel, 0)])
+    expect outcome(with_unlicensed_use, prices: prices) == (:unlicensed, tied + [:reel], -320)
+  }
+}
+
+test "a seat that's only part of a cover wins a tie, but not if it costs a dollar more" {
+  machine = machine_with([:quill, :planner_pack], [(:quill, 0), (:tally, 0)])
+  var prices = Prices {}
+  prices.quotes[:office_suite] = 200
+  expect outcome(machine, prices: prices) == (:switch, [:quill, :tally], 260)
+  prices.quotes[:office_suite] = 199
+  expect outcome(machine, prices: prices) == (:switch, [:office_suite], 261)
+}
+
 test "the steps are what the verdict says" (machine: Machine, period: u8, prices: Prices) {
   advice = advise(machine, period, prices)
   cancels = advice.steps.any(step => step.action == :cancel)

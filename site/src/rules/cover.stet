@@ -16,11 +16,35 @@ pub spec fn nothing_is_cheaper(cover: [Product], apps: [App], prices: Prices) ->
   }
 }
 
+// The part of the cost that's for products which aren't held yet.
+pub spec fn cost_to_buy(products: [Product], held: [Product], prices: Prices) -> Int {
+  products.sum(product => if held.has(product) { 0 } else { prices.price(product) })
+}
+
+pub spec fn no_tie_buys_less(
+  cover: [Product],
+  apps: [App],
+  held: [Product],
+  prices: Prices,
+) -> Bool {
+  every other: List<Product> {
+    if covers(other, apps) and cost(other, prices) == cost(cover, prices) {
+      cost_to_buy(cover, held, prices) <= cost_to_buy(other, held, prices)
+    }
+  }
+}
+
 // Some product has to include the first application, so this tries each one that does, and covers
 // what's left in the same way. Bundles overlap, so taking the best bargain first wouldn't do.
-pub fn cheapest_cover(apps: [App], prices: Prices) -> List<Product> {
+pub fn cheapest_cover(apps: [App], prices: Prices, held: [Product] = []) -> List<Product> {
   claim covers(result, apps)
+  claim every product in result {
+    any app in apps { includes(product, app) }
+  }
+
+  claim every product: Product { result.count_of(product) <= 1 }
   claim nothing_is_cheaper(result, apps, prices)
+  claim no_tie_buys_less(result, apps, held, prices)
 
   first = apps.first() else return []
   var best: List<Product> = [:all_access]
@@ -28,21 +52,21 @@ pub fn cheapest_cover(apps: [App], prices: Prices) -> List<Product> {
   for at, product in choices {
     invariant every other: List<Product> {
       if covers(other, apps) and any tried in choices[..at] { other.has(tried) } {
-        cost(best, prices) <= cost(other, prices)
+        is_as_good(best, other, held, prices)
       }
     }
 
-    rest = cheapest_cover(left_out(product, apps), prices)
+    rest = cheapest_cover(left_out(product, apps), prices, held: held)
     prove every other: List<Product> {
       if covers(other, apps) and other.has(product) {
-        prices.price(product) + cost(rest, prices) <= cost(other, prices)
+        is_as_good([product] + rest, other, held, prices)
       }
     } by {
-      beats_any_cover_with(product, rest, other, apps, prices)
+      beats_any_cover_with(product, rest, other, apps, held, prices)
     }
 
     candidate = [product] + rest
-    if prices.total(candidate) < prices.total(best) { best = candidate }
+    if is_better(candidate, best, held, prices) { best = candidate }
   }
 
   prove every other: List<Product> {
@@ -54,21 +78,46 @@ pub fn cheapest_cover(apps: [App], prices: Prices) -> List<Product> {
   best
 }
 
+// In a tie, the seats that are held win, since a change that saves nothing is only work.
+fn is_better(cover: [Product], other: [Product], held: [Product], prices: Prices) -> Bool {
+  claim result == not is_as_good(other, cover, held, prices)
+
+  (total, other_total) = (prices.total(cover), prices.total(other))
+  if total != other_total { return total < other_total }
+  total_to_buy(cover, held, prices) < total_to_buy(other, held, prices)
+}
+
+fn total_to_buy(products: [Product], held: [Product], prices: Prices) -> Int {
+  claim result == cost_to_buy(products, held, prices)
+
+  prices.total(products.filter(product => not held.has(product)))
+}
+
+spec fn is_as_good(cover: [Product], other: [Product], held: [Product], prices: Prices) -> Bool {
+  if cost(cover, prices) == cost(other, prices) {
+    cost_to_buy(cover, held, prices) <= cost_to_buy(other, held, prices)
+  } else {
+    cost(cover, prices) < cost(other, prices)
+  }
+}
+
 pub fn left_out(product: Product, apps: [App]) -> List<App> {
   apps.filter(app => not includes(product, app))
 }
 
-// Without the product, the other cover still covers what that leaves out, so `rest` is no dearer.
+// Without the product, the other cover still covers what that leaves out, so `rest` is no worse.
 proof fn beats_any_cover_with(
   product: Product,
   rest: List<Product>,
   other: List<Product>,
   apps: [App],
+  held: [Product],
   prices: Prices,
 ) {
   require nothing_is_cheaper(rest, left_out(product, apps), prices)
+  require no_tie_buys_less(rest, left_out(product, apps), held, prices)
   require covers(other, apps) and other.has(product)
-  claim prices.price(product) + cost(rest, prices) <= cost(other, prices)
+  claim is_as_good([product] + rest, other, held, prices)
 
   if other.find(product) is some(at) { prove covers(other.without(at), left_out(product, apps)) }
 }

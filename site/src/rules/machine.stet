@@ -41,6 +41,10 @@ pub fn Install.was_used_within(self, period: DaysAgo) -> Bool {
 // A seat has been paid for until its renewal day.
 pub data Seat { product: Product, renewal: DaysAhead }
 
+pub spec fn seats_of(product: Product, seats: [Seat]) -> Int {
+  seats.count(seat => seat.product == product)
+}
+
 pub data Machine {
   key name: Text,
   owner: Text,
@@ -52,7 +56,11 @@ pub data Machine {
 
 pub fn Machine.is_reporting(self) -> Bool { @last_report <= longest_silence }
 
-pub fn Machine.products(self) -> List<Product> { @seats.map(seat => seat.product) }
+pub fn Machine.products(self) -> List<Product> {
+  claim every product: Product { result.count_of(product) == seats_of(product, @seats) }
+
+  @seats.map(seat => seat.product)
+}
 
 // The applications come in the catalog's order, so that equal combinations are equal lists.
 pub fn Machine.used_apps(self, period: DaysAgo) -> List<App> {

@@ -1,7 +1,7 @@
 // Turns a cover into dated steps: which seats to renew or cancel, and when to buy the new ones.
 import ./catalog { App, Price, Prices, Product, includes }
 import ./cover { cost, covers, left_out }
-import ./machine { DaysAhead, Seat }
+import ./machine { DaysAhead, Seat, seats_of }
 
 pub table Action | label: Str {
   cancel         | "Cancel"
@@ -68,6 +68,10 @@ pub fn steps_to(cover: [Product], seats: [Seat], used: [App], prices: Prices) ->
   claim seats_decided(result) == seats
   claim every product: Product { seats_after(result, product) == cover.count_of(product) }
   claim every step in result { step.price == prices.price(step.product) }
+  claim every step in result {
+    if step.action == :buy { seats_of(step.product, seats) < cover.count_of(step.product) }
+  }
+
   claim result.sum(step => step.current_cost()) == seats.sum(seat => prices.price(seat.product))
   claim result.sum(step => step.advised_cost()) == cost(cover, prices)
   claim saves_only_at_renewal(result, seats)
@@ -88,6 +92,7 @@ fn decide_renewals(cover: [Product], seats: [Seat], prices: Prices) -> (List<Ste
   }
 
   claim seats_decided(result.0) == seats
+  claim every product in result.1 { seats_of(product, seats) < cover.count_of(product) }
   claim every product: Product {
     seats_after(result.0, product) + result.1.count_of(product) == cover.count_of(product)
   }
@@ -102,6 +107,11 @@ fn decide_renewals(cover: [Product], seats: [Seat], prices: Prices) -> (List<Ste
   for done, seat in seats {
     invariant renewals.sum(step => step.advised_cost()) + cost(missing, prices)
       == cost(cover, prices)
+    invariant every product: Product {
+      missing.count_of(product)
+        == max(0, cover.count_of(product) - seats_of(product, seats[..done]))
+    }
+
     invariant every day: DaysAhead {
       saved_by(renewals, day) <= due_by(seats[..done], prices, day)
     }
@@ -129,6 +139,7 @@ fn plan_purchases(missing: [Product], renewals: [Step], used: [App], prices: Pri
     step.action == :buy and step.price == prices.price(step.product)
   }
 
+  claim every step in result { missing.has(step.product) }
   claim every product: Product { seats_after(result, product) == missing.count_of(product) }
   claim result.sum(step => step.advised_cost()) == cost(missing, prices)
   claim every app in used {
