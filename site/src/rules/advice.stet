@@ -1,9 +1,13 @@
 // The recommendation for one machine. The brief's three rules are claimed here, on `advise`.
 import ./catalog { App, Prices, Product, includes }
-import ./cover { cheapest_cover, cost, covers, no_tie_buys_less, nothing_is_cheaper }
+import ./cover {
+  cheapest_cover, cheapest_has_no_spare, cost, covers, has_no_spare, no_tie_buys_less,
+  nothing_is_cheaper,
+}
 import ./machine { DaysAgo, DaysAhead, Machine }
 import ./steps {
-  Step, due_by, is_licensed, seats_after, saved_by, saves_only_at_renewal, seats_decided, steps_to,
+  Step, due_by, is_licensed, is_needed, seats_after, saved_by, saves_only_at_renewal, seats_decided,
+  steps_to,
 }
 
 pub table Verdict | label: Str   | meaning: Str {
@@ -57,6 +61,7 @@ pub fn advise(machine: Machine, period: DaysAgo, prices: Prices) -> Advice {
   }
 
   claim is_silent or nothing_is_cheaper(result.cover, result.used, prices)
+  claim is_silent or has_no_spare(result.cover, result.used)
 
   // Of the covers that tie for cheapest, it's one that needs the least spent on new seats, and a
   // product that's held is never bought again.
@@ -79,6 +84,11 @@ pub fn advise(machine: Machine, period: DaysAgo, prices: Prices) -> Advice {
     every day: DaysAhead { is_licensed(result.steps, app, day) }
   }
 
+  // Nothing is bought before the day on which it's needed.
+  claim every step in result.steps {
+    if step.action == :buy { is_needed(step, result.steps, result.used) }
+  }
+
   // A machine that's fully licensed is never told to pay more.
   claim if covers(machine.products(), result.used) { result.saving() >= 0 }
 
@@ -89,6 +99,7 @@ pub fn advise(machine: Machine, period: DaysAgo, prices: Prices) -> Advice {
   cheapest = cheapest_cover(used, prices, held: held)
   verdict = judge(held, cheapest, used, prices)
   cover = if verdict == :keep { held } else { cheapest }
+  proof cheapest_has_no_spare(cover, used, prices)
   Advice { machine, verdict, steps: steps_to(cover, machine.seats, used, prices), used, cover }
 }
 

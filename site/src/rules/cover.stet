@@ -16,6 +16,26 @@ pub spec fn nothing_is_cheaper(cover: [Product], apps: [App], prices: Prices) ->
   }
 }
 
+pub spec fn is_only_source(product: Product, app: App, products: [Product]) -> Bool {
+  includes(product, app)
+    and every other in products { other == product or not includes(other, app) }
+}
+
+// No product could be dropped, since each is there once and has an application to itself.
+pub spec fn has_no_spare(cover: [Product], apps: [App]) -> Bool {
+  every product in cover {
+    cover.count_of(product) == 1 and any app in apps { is_only_source(product, app, cover) }
+  }
+}
+
+// Nothing is free, so dropping a spare product would give a cheaper cover.
+pub proof fn cheapest_has_no_spare(cover: List<Product>, apps: [App], prices: Prices) {
+  require covers(cover, apps) and nothing_is_cheaper(cover, apps, prices)
+  claim has_no_spare(cover, apps)
+
+  prove every at in 0..cover.size { not covers(cover.without(at), apps) }
+}
+
 // The part of the cost that's for products which aren't held yet.
 pub spec fn cost_to_buy(products: [Product], held: [Product], prices: Prices) -> Int {
   products.sum(product => if held.has(product) { 0 } else { prices.price(product) })

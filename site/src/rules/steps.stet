@@ -1,6 +1,6 @@
 // Turns a cover into dated steps: which seats to renew or cancel, and when to buy the new ones.
 import ./catalog { App, Price, Prices, Product, includes }
-import ./cover { cost, covers, left_out }
+import ./cover { cost, covers, has_no_spare, is_only_source, left_out }
 import ./machine { DaysAhead, Seat, seats_of }
 
 pub table Action | label: Str {
@@ -33,6 +33,18 @@ spec fn is_in_force(step: Step, day: Int) -> Bool {
     :renew => true
     :cancel => day < step.day
     :buy => day >= step.day
+  }
+}
+
+// On the step's own day, some application that's used has a license from no other product. So a
+// purchase that's needed can't be put off, even by a day.
+pub spec fn is_needed(step: Step, steps: [Step], used: [App]) -> Bool {
+  any app in used {
+    includes(step.product, app) and every other in steps {
+      if includes(other.product, app) and is_in_force(other, step.day) {
+        other.product == step.product
+      }
+    }
   }
 }
 
@@ -80,7 +92,18 @@ pub fn steps_to(cover: [Product], seats: [Seat], used: [App], prices: Prices) ->
     every day: DaysAhead { is_licensed(result, app, day) }
   }
 
+  claim if has_no_spare(cover, used) {
+    every step in result { step.action != :buy or is_needed(step, result, used) }
+  }
+
   (renewals, missing) = decide_renewals(cover, seats, prices)
+  prove if has_no_spare(cover, used) { each_has_its_own_app(missing, renewals, used) } by {
+    prove every product in missing { cover.has(product) and missing.count_of(product) == 1 }
+    prove every step in renewals {
+      if step.action != :cancel { cover.has(step.product) and not missing.has(step.product) }
+    }
+  }
+
   renewals + plan_purchases(missing, renewals, used, prices)
 }
 
@@ -133,7 +156,8 @@ spec fn renews(steps: [Step], product: Product) -> Bool {
   any step in steps { step.action == :renew and step.product == product }
 }
 
-// If two new seats share an application, only the first has to be bought in time for it.
+// If two new seats share an application, only the first has to be bought in time for it. That one
+// is dated last, since it can wait if the other is bought in time anyway.
 fn plan_purchases(missing: [Product], renewals: [Step], used: [App], prices: Prices) -> List<Step> {
   claim every step in result {
     step.action == :buy and step.price == prices.price(step.product)
@@ -146,18 +170,37 @@ fn plan_purchases(missing: [Product], renewals: [Step], used: [App], prices: Pri
     if any product in missing { includes(product, app) } { has_no_gap(renewals, result, app) }
   }
 
-  var purchases = List<Step>(), waiting: List<App> = used
-  for done, product in missing {
-    invariant every app in used { waiting.has(app) or has_no_gap(renewals, purchases, app) }
-    invariant every app in waiting {
-      every bought in missing[..done] { not includes(bought, app) }
-    }
-
-    purchases.push(purchase(product, renewals, waiting, prices))
-    waiting = left_out(product, waiting)
+  claim if each_has_its_own_app(missing, renewals, used) {
+    every step in result { is_needed(step, renewals + result, used) }
   }
 
-  purchases
+  first = missing.first() else return []
+  others = plan_purchases(missing[1..], renewals, left_out(first, used), prices)
+  bought = purchase(first, renewals + others, used, prices)
+  prove if each_has_its_own_app(missing, renewals, used) {
+    every step in [bought] + others { is_needed(step, renewals + ([bought] + others), used) }
+  } by {
+    prove not missing[1..].has(first)
+    prove each_has_its_own_app(missing[1..], renewals, left_out(first, used))
+    prove every step in others { is_needed(step, renewals + ([bought] + others), used) }
+    prove any app in used { includes(first, app) and not keeps(renewals + others, app) }
+    prove is_needed(bought, renewals + ([bought] + others), used)
+  }
+
+  [bought] + others
+}
+
+spec fn each_has_its_own_app(missing: [Product], renewals: [Step], used: [App]) -> Bool {
+  every product in missing {
+    missing.count_of(product) == 1 and any app in used {
+      is_only_source(product, app, missing) and not keeps(renewals, app)
+    }
+  }
+}
+
+// Whether a seat that includes the application is left, once every step has been taken.
+spec fn keeps(steps: [Step], app: App) -> Bool {
+  any step in steps { step.action != :cancel and includes(step.product, app) }
 }
 
 spec fn has_no_gap(renewals: [Step], purchases: [Step], app: App) -> Bool {
@@ -167,27 +210,37 @@ spec fn has_no_gap(renewals: [Step], purchases: [Step], app: App) -> Bool {
 }
 
 // A new seat is bought on the first day that one of its applications would have no license.
-fn purchase(product: Product, renewals: [Step], used: [App], prices: Prices) -> Step {
+fn purchase(product: Product, others: [Step], used: [App], prices: Prices) -> Step {
   claim result.action == :buy
     and result.product == product
     and result.price == prices.price(product)
   claim every app in used {
     every day in 0..result.day {
-      if includes(product, app) { is_licensed(renewals, app, day) }
+      if includes(product, app) { is_licensed(others, app, day) }
     }
   }
 
-  lapses = used.filter(app => includes(product, app)).filter_map(app => lapse_day(app, renewals))
+  claim if any app in used { includes(product, app) and not keeps(others, app) } {
+    any app in used {
+      includes(product, app) and not is_licensed(others, app, result.day)
+    }
+  }
+
+  lapses = used.filter(app => includes(product, app)).filter_map(app => lapse_day(app, others))
   Step { action: :buy, product, day: lapses.min() else 0, price: prices.price(product) }
 }
 
-// Returns none if a renewed seat keeps the application licensed, and today if it has no seat.
-fn lapse_day(app: App, renewals: [Step]) -> DaysAhead? {
+// The first day on which the steps leave the application without a license, if there is one.
+fn lapse_day(app: App, steps: [Step]) -> DaysAhead? {
   claim every day: DaysAhead {
-    if result is none or day < (result else 0) { is_licensed(renewals, app, day) }
+    if result is none or day < (result else 0) { is_licensed(steps, app, day) }
   }
 
-  held = renewals.filter(step => includes(step.product, app))
-  if held.any(step => step.action == :renew) { return none }
-  held.filter(step => step.action == :cancel).map(step => step.day).max() else 0
+  claim if result is some(lapse) { not is_licensed(steps, app, lapse) } else { keeps(steps, app) }
+
+  sources = steps.filter(step => includes(step.product, app))
+  if sources.any(step => step.action == :renew) { return none }
+  paid_until = sources.filter(step => step.action == :cancel).map(step => step.day).max() else 0
+  if sources.any(step => step.action == :buy and step.day <= paid_until) { return none }
+  paid_until
 }

@@ -47,3 +47,26 @@ test "an application that two new bundles share only hurries one of them" {
     described([:office_suite, :pitch_kit], seats, [:quill, :tally, :podium, :flowline, :stencil])
   expect steps[3..] == ["buy office_suite on 10: -180", "buy pitch_kit on 80: -340"]
 }
+
+test "a new bundle waits while an earlier purchase covers the application that they share" {
+  seats: List<(Product, Int)> = [(:podium, 100), (:tally, 200), (:press_pack, 300)]
+  covers_in_each_order: List<List<Product>> = [
+    [:office_suite, :pitch_kit],
+    [:pitch_kit, :office_suite],
+  ]
+  for cover in covers_in_each_order {
+    steps = described(cover, seats, [:quill, :tally, :podium, :flowline, :stencil])
+    expect steps[3..].sorted() == ["buy office_suite on 200: -180", "buy pitch_kit on 0: -340"]
+  }
+}
+
+test "a purchase takes over a shared application on the day that it lapses, but not a day later" {
+  (flowline_lapses, suite_bought) = each((99, 200), (100, 200), (101, 100))
+  steps = described(
+    [:office_suite, :pitch_kit],
+    [(:podium, 100), (:flowline, flowline_lapses), (:tally, 200), (:press_pack, 300)],
+    [:quill, :tally, :podium, :flowline, :stencil],
+  )
+  expect steps[4..]
+    == ["buy office_suite on {suite_bought}: -180", "buy pitch_kit on {flowline_lapses}: -340"]
+}
