@@ -6,8 +6,8 @@ import ./cover {
 }
 import ./machine { DaysAgo, DaysAhead, Machine }
 import ./steps {
-  Step, due_by, is_licensed, is_needed, seats_after, saved_by, saves_only_at_renewal, seats_decided,
-  steps_to,
+  Step, due_by, has_action, is_licensed, is_needed, only_canceling_saves, seats_after, saved_by,
+  saves_only_at_renewal, seats_decided, steps_to,
 }
 
 pub table Verdict | label: Str   | meaning: Str {
@@ -90,7 +90,16 @@ pub fn advise(machine: Machine, period: DaysAgo, prices: Prices) -> Advice {
   }
 
   // A machine that's fully licensed is never told to pay more.
-  claim if covers(machine.products(), result.used) { result.saving() >= 0 }
+  spec is_fully_licensed = covers(machine.products(), result.used)
+  claim if is_fully_licensed { result.saving() >= 0 }
+
+  // The verdict says what the steps do, and a Trim or a Switch always saves something.
+  spec cancels = has_action(result.steps, :cancel)
+  spec buys = has_action(result.steps, :buy)
+  claim (result.verdict == :unlicensed) == not is_fully_licensed
+  claim if result.verdict == :keep { not cancels and not buys }
+  claim if result.verdict == :trim { cancels and not buys and result.saving() > 0 }
+  claim if result.verdict == :switch { cancels and buys and result.saving() > 0 }
 
   if not machine.is_reporting() { return leave_alone(machine, prices) }
 
@@ -100,10 +109,23 @@ pub fn advise(machine: Machine, period: DaysAgo, prices: Prices) -> Advice {
   verdict = judge(held, cheapest, used, prices)
   cover = if verdict == :keep { held } else { cheapest }
   proof cheapest_has_no_spare(cover, used, prices)
-  Advice { machine, verdict, steps: steps_to(cover, machine.seats, used, prices), used, cover }
+  steps = steps_to(cover, machine.seats, used, prices)
+  proof only_canceling_saves(steps)
+  prove steps.sum(step => step.current_cost()) == cost(held, prices)
+  prove if verdict == :trim { not has_action(steps, :buy) } by {
+    prove every product in cover { held.count_of(product) >= 1 and cover.count_of(product) <= 1 }
+  }
+
+  Advice { machine, verdict, used, cover, steps }
 }
 
 fn judge(held: [Product], cheapest: [Product], used: [App], prices: Prices) -> Verdict {
+  claim result != :unknown and (result == :unlicensed) == not covers(held, used)
+  claim result == :unlicensed or (result == :keep) == (cost(held, prices) <= cost(cheapest, prices))
+  claim if result == :trim or result == :switch {
+    (result == :trim) == every product in cheapest { held.has(product) }
+  }
+
   if not covers(held, used) { return :unlicensed }
   if prices.total(held) <= prices.total(cheapest) { return :keep }
   if cheapest.all(product => held.has(product)) { :trim } else { :switch }

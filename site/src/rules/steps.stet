@@ -75,6 +75,16 @@ pub spec fn seats_after(steps: [Step], product: Product) -> Int {
   steps.count(step => step.action != :cancel and step.product == product)
 }
 
+pub spec fn has_action(steps: [Step], action: Action) -> Bool {
+  any step in steps { step.action == action }
+}
+
+pub proof fn only_canceling_saves(steps: [Step]) {
+  spec saves = steps.sum(step => step.current_cost()) > steps.sum(step => step.advised_cost())
+  claim if saves { has_action(steps, :cancel) }
+  claim if has_action(steps, :cancel) and not has_action(steps, :buy) { saves }
+}
+
 pub fn steps_to(cover: [Product], seats: [Seat], used: [App], prices: Prices) -> List<Step> {
   proved require covers(cover, used)
   claim seats_decided(result) == seats
@@ -86,6 +96,8 @@ pub fn steps_to(cover: [Product], seats: [Seat], used: [App], prices: Prices) ->
 
   claim result.sum(step => step.current_cost()) == seats.sum(seat => prices.price(seat.product))
   claim result.sum(step => step.advised_cost()) == cost(cover, prices)
+  claim has_action(result, :buy)
+    == any product in cover { seats_of(product, seats) < cover.count_of(product) }
   claim saves_only_at_renewal(result, seats)
   claim every day: DaysAhead { saved_by(result, day) <= due_by(seats, prices, day) }
   claim every app in used {
@@ -104,7 +116,12 @@ pub fn steps_to(cover: [Product], seats: [Seat], used: [App], prices: Prices) ->
     }
   }
 
-  renewals + plan_purchases(missing, renewals, used, prices)
+  purchases = plan_purchases(missing, renewals, used, prices)
+  prove missing.is_empty() or has_action(renewals + purchases, :buy) by {
+    if not missing.is_empty() { prove (renewals + purchases)[renewals.size].action == :buy }
+  }
+
+  renewals + purchases
 }
 
 // Renews each seat that the cover has a place for, and cancels the rest, including a second seat
@@ -115,7 +132,10 @@ fn decide_renewals(cover: [Product], seats: [Seat], prices: Prices) -> (List<Ste
   }
 
   claim seats_decided(result.0) == seats
-  claim every product in result.1 { seats_of(product, seats) < cover.count_of(product) }
+  claim every product: Product {
+    result.1.has(product) == (seats_of(product, seats) < cover.count_of(product))
+  }
+
   claim every product: Product {
     seats_after(result.0, product) + result.1.count_of(product) == cover.count_of(product)
   }
@@ -163,7 +183,7 @@ fn plan_purchases(missing: [Product], renewals: [Step], used: [App], prices: Pri
     step.action == :buy and step.price == prices.price(step.product)
   }
 
-  claim every step in result { missing.has(step.product) }
+  claim result.size == missing.size and every step in result { missing.has(step.product) }
   claim every product: Product { seats_after(result, product) == missing.count_of(product) }
   claim result.sum(step => step.advised_cost()) == cost(missing, prices)
   claim every app in used {
