@@ -17,10 +17,38 @@ pub data Filter {
 pub fn Filter.select(self, fleet: [Advice]) -> List<Advice> {
   claim every advice in result { fleet.has(advice) }
 
+  // It gives just the machines that were asked for, and none is dropped or counted twice.
+  claim result == fleet.filter(advice => @asks_for(advice))
+  claim every advice in fleet {
+    result.count_of(advice) == if @asks_for(advice) { fleet.count_of(advice) } else { 0 }
+  }
+
   fleet.filter(advice => @matches(advice))
 }
 
+// What a selection means. This reads the launches themselves, and not the bands that they're put
+// in.
+pub spec fn Filter.asks_for(self, advice: Advice) -> Bool {
+  chosen_installs = advice.machine.installs.filter(it => @apps.is_empty() or @apps.has(it.app))
+  is_known = advice.verdict != :unknown
+
+  (@departments.is_empty() or @departments.has(advice.machine.department))
+    and (@verdicts.is_empty() or @verdicts.has(advice.verdict))
+    and (@apps.is_empty() or not chosen_installs.is_empty())
+    and (if @combination is some(apps) { is_known and advice.used == apps })
+    and (if @brush is some(brush) {
+      is_known and any it in chosen_installs { was_last_used_in(brush, it) }
+    })
+}
+
+spec fn was_last_used_in(brush: Brush, install: Install) -> Bool {
+  (every launch in install.launches { launch >= brush.from.first })
+    and (brush.to == :not_in_log or any launch in install.launches { launch <= brush.to.last })
+}
+
 pub fn Filter.matches(self, advice: Advice) -> Bool {
+  claim result == @asks_for(advice)
+
   // Nobody knows what a silent machine has used, so it matches no question about use.
   asks_about_use = @brush is not none or @combination is not none
   if asks_about_use and advice.verdict == :unknown { return false }
@@ -37,6 +65,10 @@ pub fn Filter.matches(self, advice: Advice) -> Bool {
 // One install has to pass both tests, so that Reel with a brush finds the machines whose Reel is
 // idle.
 pub fn Filter.matches_install(self, install: Install) -> Bool {
+  claim result
+    == ((@apps.is_empty() or @apps.has(install.app))
+      and (if @brush is some(brush) { was_last_used_in(brush, install) }))
+
   if not allows(@apps, install.app) { return false }
   @brush?.has(age_of(install.last_use)) else true
 }

@@ -19,6 +19,11 @@ test "choices in one chart add up, and those in different charts narrow each oth
   expect selected(Filter { departments: [:sales, :engineering], verdicts: [:switch] }) == "SAL-02"
 }
 
+test "a machine is selected once, however many of its installs match" {
+  expect selected(Filter { apps: [:lumen, :reel] }) == "SAL-02 DES-01 DES-02"
+  expect selected(Filter { apps: [:lumen, :reel], brush: idle }) == "SAL-02 DES-01"
+}
+
 test "an application and a brush have to match the same install" {
   expect selected(Filter { brush: idle }) == "SAL-02 DES-01 FIN-02"
   expect selected(Filter { brush: idle, apps: [:lumen] }) == "SAL-02"
