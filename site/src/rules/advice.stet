@@ -37,6 +37,7 @@ pub fn advise(machine: Machine, period: DaysAgo, prices: Prices) -> Advice {
   claim result.machine == machine
   claim result.current_cost() == machine.seats.sum(seat => prices.price(seat.product))
   claim result.advised_cost() == cost(result.cover, prices)
+  claim result.saving() == result.current_cost() - result.advised_cost()
 
   // Each seat that the machine holds is renewed or canceled once, on its own day, and no other seat
   // is. What's renewed and bought is exactly the cover, and each step is at its product's price.

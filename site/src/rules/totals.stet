@@ -8,6 +8,7 @@ import ./steps { Action, Step, saved_by }
 pub data Bill { steps: List<Step> }
 
 pub fn Bill.of(fleet: [Advice]) -> Bill {
+  claim result.steps == fleet.flat_map(advice => advice.steps)
   claim result.current_cost() == fleet.sum(advice => advice.current_cost())
   claim result.advised_cost() == fleet.sum(advice => advice.advised_cost())
 
@@ -44,7 +45,15 @@ pub fn Bill.by_day(self) -> List<Renewal> {
 
   claim every renewal in result { renewal.saved_so_far == saved_by(@steps, renewal.day) }
 
-  @days().map(day => Renewal {
+  // The running total ends at the headline's saving.
+  claim if result.last() is some(last) { last.saved_so_far == @saving() }
+
+  days = @days()
+  prove if days.last() is some(last) { saved_by(@steps, last) == @saving() } by {
+    prove every step in @steps { step.day <= days[days.size - 1] }
+  }
+
+  days.map(day => Renewal {
     day,
     bill: Bill { steps: @steps.filter(step => step.day == day) },
     saved_so_far: @steps.filter(step => step.day <= day).sum(step => step.saving()),
@@ -54,6 +63,7 @@ pub fn Bill.by_day(self) -> List<Renewal> {
 fn Bill.days(self) -> List<DaysAhead> {
   claim every step in @steps { result.has(step.day) }
   claim every at in 1..result.size { result[at - 1] < result[at] }
+  claim every day in result { day <= result[result.size - 1] }
 
   Set.of(@steps.map(step => step.day)).keys().sorted()
 }
