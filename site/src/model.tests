@@ -1,58 +1,222 @@
-// A plain model of the whole calculation, with its own copy of the catalog. It shares no code with
-// the rules, so it also checks the tables that their claims take on trust.
+// A plain model of the whole calculation, with its own copy of the catalog. It shares only types
+// with the rules, so it also checks the tables that their claims take on trust.
+import random
 import test_tabs { css, open_tab }
 import time
 import ./helpers { choose, status }
 import ./offices/invent { invent_office }
-import ./rules/catalog { App, Prices }
+import ./rules/advice { Verdict, advise }
+import ./rules/catalog { App, Price, Prices, Product }
 import ./rules/cover { cheapest_cover }
-import ./rules/machine { Machine }
+import ./rules/machine { Install, Machine, Seat }
+import ./rules/steps { Step }
 
-const single_prices = [90, 110, 80, 150, 240, 260, 280, 320]
-const all_access_price = 990
+table apps_in(product: Product) -> List<App> {
+  :all_access   => [:quill, :tally, :podium, :flowline, :gantry, :lumen, :stencil, :reel]
+  :office_suite => [:quill, :tally, :podium]
+  :planner_pack => [:tally, :flowline, :gantry]
+  :pitch_kit    => [:podium, :flowline, :stencil]
+  :press_pack   => [:quill, :lumen, :stencil]
+  :studio_suite => [:lumen, :stencil, :reel]
+  :quill        => [:quill]
+  :tally        => [:tally]
+  :podium       => [:podium]
+  :flowline     => [:flowline]
+  :gantry       => [:gantry]
+  :lumen        => [:lumen]
+  :stencil      => [:stencil]
+  :reel         => [:reel]
+}
 
-const bundles = [
-  (180, [App.quill, App.tally, App.podium]),
-  (370, [App.tally, App.flowline, App.gantry]),
-  (340, [App.podium, App.flowline, App.stencil]),
-  (480, [App.quill, App.lumen, App.stencil]),
-  (590, [App.lumen, App.stencil, App.reel]),
+const bundle_count = 6
+
+const list_prices: List<Price> = [
+  990, 180, 370, 340, 480, 590, 90, 110, 80, 150, 240, 260, 280, 320,
 ]
+
+pub fn price_of(product: Product, prices: Prices) -> Price {
+  prices.quotes.get(product) else list_prices[Int(product)]
+}
+
+pub fn price_of_all(products: [Product], prices: Prices) -> Int {
+  products.sum(product => price_of(product, prices))
+}
 
 fn has_bit(bits: Int, at: Int) -> Bool { ((bits >> at) & 1) == 1 }
 
-// Tries every set of bundles, and buys whatever they leave out singly.
-fn lowest_price(apps: [App]) -> Int {
-  var lowest = all_access_price
-  for chosen in 0..32 {
-    var price = 0, left: List<App> = apps
-    for at, bundle in bundles {
-      if not has_bit(chosen, at) { continue }
-      price += bundle.0
-      left.retain(app => not bundle.1.has(app))
-    }
-
-    lowest = min(lowest, price + left.sum(app => single_prices[Int(app)]))
+// Tries every set of bundles, with single licenses for whatever they leave out. Of the cheapest, it
+// gives all that need the least bought.
+pub fn best_covers(apps: [App], held: [Product], prices: Prices) -> List<List<Product>> {
+  var covers = List<List<Product>>()
+  for chosen in 0..(1 << bundle_count) {
+    bundles = Product.all[..bundle_count].filter(bundle => has_bit(chosen, Int(bundle)))
+    left = apps.filter(app => not bundles.any(bundle => apps_in(bundle).has(app)))
+    covers.push(bundles + left.map(app => Product.all[bundle_count + Int(app)]))
   }
 
-  lowest
+  keep_lowest(edit covers, cover => price_of_all(cover, prices))
+  keep_lowest(edit covers, cover => price_of_all(cover.filter(it => not held.has(it)), prices))
+  covers
 }
 
-fn saving(machine: Machine, period: Int) -> Int {
-  if machine.last_report > 14 { return 0 }
-  used = machine.installs.filter(install => install.launches.any(day => day <= period))
-  machine.seats.sum(seat => seat.product.list_price)
-    - lowest_price(used.map(install => install.app))
+fn keep_lowest(edit covers: List<List<Product>>, measure: fn([Product]) -> Int) {
+  lowest = covers.map(cover => measure(cover)).min()
+  covers.retain(cover => lowest == measure(cover))
+}
+
+// A license can only be missing from today, or from the day on which a seat is canceled.
+fn has_gap(steps: [Step], used: [App]) -> Bool {
+  days: List<Int> = [0] + steps.map(step => Int(step.day))
+  days.any(day => {
+    in_force = steps.filter(step => match step.action {
+      :renew => true
+      :cancel => day < step.day
+      :buy => step.day <= day
+    })
+
+    used.any(app => not in_force.any(step => apps_in(step.product).has(app)))
+  })
+}
+
+fn could_buy_later(steps: [Step], used: [App]) -> Bool {
+  for at, step in steps {
+    if step.action != :buy { continue }
+    var later: List<Step> = steps
+    later[at].day += 1
+    if not has_gap(later, used) { return true }
+  }
+
+  false
+}
+
+// Tries each purchase today and on every renewal day, and gives the schedules that are just in
+// time.
+fn schedules(cover: [Product], seats: [Seat], used: [App], prices: Prices) -> List<List<Step>> {
+  var renewals = List<Step>()
+  for seat in seats {
+    is_kept = cover.has(seat.product) and renewals.all(step => step.product != seat.product)
+    renewals.push(Step {
+      action: if is_kept { :renew } else { :cancel },
+      product: seat.product,
+      day: seat.renewal,
+      price: price_of(seat.product, prices),
+    })
+  }
+
+  days = Set.of([0] + seats.map(seat => Int(seat.renewal))).keys()
+  var tried: List<List<Step>> = [renewals]
+  for product in cover {
+    if seats.any(seat => seat.product == product) { continue }
+    price = price_of(product, prices)
+    tried =
+      tried.flat_map(steps => days.map(day => steps + [Step { action: :buy, product, day, price }]))
+  }
+
+  tried.filter(steps => not has_gap(steps, used) and not could_buy_later(steps, used))
+}
+
+pub data Plan {
+  machine: Machine,
+  verdict: Verdict,
+  used: List<App>,
+  cover: List<Product>,
+  steps: List<Step>,
+}
+
+// Every plan that README.md allows. There's more than one only where it leaves a tie open.
+pub fn allowed_plans(machine: Machine, period: Int, prices: Prices) -> List<Plan> {
+  held = machine.seats.map(seat => seat.product)
+  if machine.last_report > 14 {
+    steps = machine.seats.map(seat => Step {
+      action: :renew,
+      product: seat.product,
+      day: seat.renewal,
+      price: price_of(seat.product, prices),
+    })
+
+    return [Plan { machine, verdict: :unknown, used: [], cover: held, steps }]
+  }
+
+  launched = machine.installs.filter(install => install.launches.any(day => day <= period))
+  used = App.all.filter(app => launched.any(install => install.app == app))
+  best_covers(used, held, prices)
+    .flat_map(cover => schedules(cover, machine.seats, used, prices)
+      .map(steps => Plan { machine, verdict: verdict_for(steps, held, used), used, cover, steps }))
+}
+
+fn verdict_for(steps: [Step], held: [Product], used: [App]) -> Verdict {
+  if used.any(app => not held.any(product => apps_in(product).has(app))) { return :unlicensed }
+  if steps.any(step => step.action == :buy) { return :switch }
+  if steps.any(step => step.action == :cancel) { :trim } else { :keep }
+}
+
+pub fn saving(steps: [Step]) -> Int {
+  steps.sum(step => match step.action {
+    :cancel => Int(step.price)
+    :buy => -step.price
+    :renew => 0
+  })
 }
 
 fn total(machines: [Machine], period: Int) -> Text {
-  "${machines.sum(machine => saving(machine, period)).with_commas()}"
+  saved = machines.sum(machine => saving(allowed_plans(machine, period, Prices {})[0].steps))
+  "${saved.with_commas()}"
+}
+
+test "the catalog is the model's" {
+  for product in Product.all {
+    expect (product.apps(), product.list_price) == (apps_in(product), list_prices[Int(product)])
+  }
 }
 
 test "all 256 combinations cost what the model says" {
   for chosen in 0..256 {
     apps = App.all.filter(app => has_bit(chosen, Int(app)))
-    expect Prices {}.total(cheapest_cover(apps, Prices {})) == lowest_price(apps)
+    expect Prices {}.total(cheapest_cover(apps, Prices {}))
+      == price_of_all(best_covers(apps, [], Prices {})[0], Prices {})
+  }
+}
+
+// With so few prices, covers often tie, and bundles are often cheap enough to overlap.
+fn close_prices(edit rng: random.Rng) -> Prices {
+  var prices = Prices {}
+  for product in Product.all {
+    prices.quotes[product] = 100 * (apps_in(product).size / 2 + rng.between(1, 2))
+  }
+
+  prices
+}
+
+// It may hold a product twice or renew today, and its days lie on either side of each limit.
+fn awkward_machine(edit rng: random.Rng) -> Machine {
+  Machine {
+    name: "WS-1",
+    owner: "Ann",
+    department: :sales,
+    last_report: if rng.chance(0.1) { 15 } else { 14 },
+    installs: App.all.map(
+      app => Install(app, List.filled_by(rng.below(4), _ => rng.between(89, 91)))
+    ),
+    seats: List.filled_by(rng.below(7), _ => Seat {
+      product: Product.all[rng.below(Product.all.size)],
+      renewal: rng.below(4),
+    }),
+  }
+}
+
+fn in_order(steps: [Step]) -> List<Step> {
+  steps.sorted_by(step => (Int(step.product), step.day, Int(step.action)))
+}
+
+test "an awkward machine gets a plan that the model allows" (seed: Int) {
+  var rng = random.new(seed)
+  for _ in 0..25 {
+    machine = awkward_machine(edit rng)
+    prices = close_prices(edit rng)
+    advice = advise(machine, 90, prices)
+    allowed = allowed_plans(machine, 90, prices)
+      .map(plan => (plan.verdict, plan.used, in_order(plan.steps)))
+    expect allowed.has((advice.verdict, advice.used, in_order(advice.steps)))
   }
 }
 
