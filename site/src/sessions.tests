@@ -1,0 +1,275 @@
+// Plays whole sessions on the page, and compares its figures with the plain model after each move.
+import csv
+import test_tabs { BrowserTab, css, open_blank_tab, open_tab, wait }
+import time
+import ./helpers { choose, choose_period, status }
+import ./model { Plan, allowed_plans, price_of_all, saving }
+import ./offices/example { example_office }
+import ./offices/invent { invent_office }
+import ./rules/advice { Verdict }
+import ./rules/catalog { App, Price, Prices, Product }
+import ./rules/machine { Department, Install }
+import ./rules/steps { Action, Step }
+
+with test_tabs
+
+const first_day = time.Date { year: 2027, month: 3, day: 1 }
+const periods = [30, 60, 90, 180, 365]
+const band_ends = [0, 3, 7, 14, 30, 60, 90, 120, 180, 270, 365]
+
+type Move =
+  | period(Int)
+  | quote(Product, Price)
+  | list_prices
+  | invent
+  | example
+  | reload
+  | department(Department)
+  | verdict(Verdict)
+  | app(App)
+  | brush(first_band: Int, last_band: Int)
+  | combination(List<App>)
+  | clear
+
+data Chosen {
+  departments: List<Department> = [],
+  verdicts: List<Verdict> = [],
+  apps: List<App> = [],
+  bands: (Int, Int)? = none,
+  combination: List<App>? = none,
+}
+
+data Session {
+  today: time.Date,
+  is_example: Bool = false,
+  seed: Int = 1,
+  period: Int = 90,
+  prices: Prices = Prices {},
+  chosen: Chosen = Chosen {},
+}
+
+fn make_move(tab: BrowserTab, move: Move) {
+  match move {
+    :period(days) => choose_period(tab, days)
+    :quote(product, price) => {
+      tab.click(css("#spending header > button"))
+      tab.type("Quote for {product.label}", "{price}")
+      tab.click("Apply")
+    }
+    :list_prices => {
+      tab.click(css("#spending header > button"))
+      tab.click("Use list prices")
+    }
+    :invent => tab.click("Invent another")
+    :example => tab.click("Small example")
+    :reload => tab.reload()
+    :department(department) => choose(tab, department.label)
+    :verdict(verdict) => tab.click(css("#departments .legend button:has(.{verdict.name})"))
+    :app(app) => choose(tab, app.label)
+    :brush(first_band, last_band) => {
+      tab.type("Start of range", "{first_band}")
+      tab.type("End of range", "{last_band + 1}")
+    }
+    :combination(apps) =>
+      tab.click(css("#combinations [aria-label='{apps.map(app => app.label).join(", ")}']"))
+    :clear => tab.click("Clear all")
+  }
+}
+
+fn Session.follow(edit self, move: Move) {
+  if move is :invent | :example | :reload | :clear { @chosen = Chosen {} }
+  match move {
+    :period(days) => @period = days
+    :quote(product, price) => @prices.quotes[product] = price
+    :list_prices => @prices = Prices {}
+    :invent => {
+      @seed += 1
+      @is_example = false
+    }
+    :example => @is_example = true
+    :department(department) => @chosen.departments.push(department)
+    :verdict(verdict) => @chosen.verdicts.push(verdict)
+    :app(app) => @chosen.apps.push(app)
+    :brush(first_band, last_band) => @chosen.bands = (first_band, last_band)
+    :combination(apps) => @chosen.combination = apps
+    :reload | :clear => {}
+  }
+}
+
+fn band_of(install: Install) -> Int {
+  band_ends.count(end => install.launches.all(day => day > end))
+}
+
+fn Chosen.installs(self, plan: Plan) -> List<Install> {
+  plan.machine.installs.filter(install => @apps.is_empty() or @apps.has(install.app))
+}
+
+fn Chosen.pick(self, plans: [Plan]) -> List<Plan> {
+  var left: List<Plan> = plans
+  if not @departments.is_empty() {
+    left.retain(plan => @departments.has(plan.machine.department))
+  }
+
+  if not @verdicts.is_empty() { left.retain(plan => @verdicts.has(plan.verdict)) }
+  if not @apps.is_empty() { left.retain(plan => not @installs(plan).is_empty()) }
+  if @bands is not none or @combination is not none {
+    left.retain(plan => plan.verdict != :unknown)
+  }
+
+  if @combination is some(apps) { left.retain(plan => plan.used == apps) }
+  if @bands is some((first, last)) {
+    left.retain(plan => @installs(plan).any(install => first <= band_of(install) <= last))
+  }
+
+  left
+}
+
+// Where the model allows a machine several plans, this takes the one that's in the download.
+fn Session.plans(self, period: Int, downloaded: [Text] = []) -> List<Plan> {
+  machines = if @is_example { example_office(@today) } else { invent_office(@seed, @today) }
+  machines.map(machine => {
+    allowed = allowed_plans(machine, period, @prices)
+    own_rows = downloaded.filter(row => row.contains(",{machine.name},"))
+    allowed.first_where(plan => @csv_rows(plan) == own_rows) else allowed[0]
+  })
+}
+
+fn Session.date(self, day: Int) -> time.Date { @today.plus_days(day) else panic("not a date") }
+
+fn Session.csv_rows(self, plan: Plan) -> List<Text> {
+  whose = "{plan.machine.name},{plan.machine.owner},{plan.machine.department.label}"
+  plan.steps
+    .filter(step => step.action != :renew)
+    .map(
+      step => "{@date(step.day)},{step.action.label},{step.product.label},{whose},{saving([step])}"
+    )
+    .sorted()
+}
+
+fn Session.written_date(self, day: Int) -> Text {
+  date = @date(day)
+  month = "Jan Feb Mar Apr May Jun Jul Aug Sep Oct Nov Dec".split(' ').list()[date.month - 1]
+  "{month} {date.day}, {date.year}"
+}
+
+fn Session.renewal_row(self, day: Int, steps: [Step]) -> Text {
+  due = steps.filter(step => step.day == day)
+  [
+    if day == 0 { "Today" } else { @written_date(day) },
+    seats_to(:cancel, due),
+    seats_to(:buy, due),
+    money(paid_except(:buy, due)),
+    money(paid_except(:cancel, due)),
+    money(saving(due)),
+    money(saving(steps.filter(step => step.day <= day))),
+  ].join(" ")
+}
+
+fn seats_to(action: Action, steps: [Step]) -> Text {
+  parts: List<Text> = Product.all.filter_map(product => {
+    seats = steps.count(step => step.action == action and step.product == product)
+    if seats > 0 { "{seats} {product.label}" } else { none }
+  })
+
+  if parts.is_empty() { "–" } else { parts.join(", ") }
+}
+
+fn paid_except(action: Action, steps: [Step]) -> Int {
+  steps.filter(step => step.action != action).sum(step => step.price)
+}
+
+fn money(amount: Int) -> Text {
+  "{if amount < 0 { "−" } else { "" }}${amount.abs().with_commas()}"
+}
+
+fn steps_of(plans: [Plan]) -> List<Step> { plans.flat_map(plan => plan.steps) }
+
+fn download(tab: BrowserTab) -> List<Text> {
+  if tab.is_disabled("Download the plan") { return [] }
+  wait(2s)  // Chromium allows only ten downloads in a burst.
+  earlier = tab.downloads().size
+  tab.click("Download the plan")
+  file = tab.downloads().get(earlier) else panic("nothing was downloaded")
+  csv.rows(file.text(), ',')[1..].map(cells => cells.join(","))
+}
+
+fn Session.check_summary(self, tab: BrowserTab, selected: [Plan]) {
+  expect status(tab).starts_with("{selected.size} of {if @is_example { 7 } else { 240 }} ")
+  expect tab.texts(css("#figures dd")) == [
+    money(paid_except(:buy, steps_of(selected))),
+    money(selected.sum(plan => price_of_all(plan.cover, @prices))),
+    money(paid_except(:buy, steps_of(selected.filter(plan => plan.verdict == :unknown)))),
+  ]
+  expect tab.texts(css("#periods small"))
+    == periods.map(days => money(saving(steps_of(@chosen.pick(@plans(days))))))
+}
+
+fn Session.check_renewals(self, tab: BrowserTab, steps: [Step]) {
+  days = Set.of(steps.map(step => step.day)).keys().sorted()
+  expect tab.texts(css("#renewals tbody tr")) == days.map(day => @renewal_row(day, steps))
+
+  // A narrow stair hides its figure, but each has a tip. The zero line comes before them.
+  expect tab.count(css(".stair")) == days.size
+  for at, day in days {
+    saved = money(saving(steps.filter(step => step.day == day)))
+    so_far = money(saving(steps.filter(step => step.day <= day)))
+    expect tab.attribute(css(".stair:nth-child({at + 2})"), "data-tip")
+      == "{@written_date(day)}: {saved}, making {so_far} so far"
+  }
+}
+
+fn Session.check(self, tab: BrowserTab) {
+  downloaded = download(tab)
+  plans = @plans(@period, downloaded: downloaded)
+  selected = @chosen.pick(plans)
+
+  // A session that selected nothing would agree with any model.
+  expect not selected.is_empty()
+  expect downloaded == selected.flat_map(plan => @csv_rows(plan)).sorted()
+  @check_summary(tab, selected)
+  @check_renewals(tab, steps_of(selected))
+}
+
+fn play(tab: BrowserTab, moves: [Move], today: time.Date = first_day) {
+  var session = Session { today }
+  for move in moves {
+    make_move(tab, move)
+    session.follow(move)
+    session.check(tab)
+  }
+}
+
+test "each kind of selection agrees with the model, through changes of period and office" {
+  set_time_limit(120s)
+  play(open_tab("/"), [
+    :app(:reel), :app(:gantry), :brush(5, 9), :period(180), :department(:marketing),
+    :department(:operations),
+    :invent, :verdict(:unknown), :verdict(:unlicensed), :period(30),
+    :clear, :combination([:quill, :tally]), :period(365), :reload,
+  ])
+}
+
+test "quotes that make covers tie agree with the model" {
+  set_time_limit(120s)
+  play(open_tab("/"), [
+    :quote(:office_suite, 200), :quote(:planner_pack, 390), :quote(:press_pack, 540),
+    :verdict(:trim), :example, :invent, :period(60), :list_prices,
+  ])
+}
+
+test "quotes that make bundles overlap, and the lowest and highest, agree with the model" {
+  set_time_limit(120s)
+  play(open_tab("/"), [
+    :quote(:pitch_kit, 60), :quote(:planner_pack, 70), :quote(:press_pack, 80),
+    :quote(:office_suite, 9_999), :invent, :reload, :quote(:all_access, 1),
+  ])
+}
+
+test "the dates agree with the model on a leap day, in a place where March hasn't begun" {
+  set_time_limit(120s)
+  tab = open_blank_tab()
+  tab.set_time_zone("Pacific/Honolulu")
+  wait(24h * 366)
+  tab.visit("/")
+  play(tab, [:period(30), :example], today: time.Date { year: 2028, month: 2, day: 29 })
+}
