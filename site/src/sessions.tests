@@ -3,7 +3,7 @@ import csv
 import test_tabs { BrowserTab, css, open_blank_tab, open_tab, wait }
 import time
 import ./helpers { choose, choose_period, status }
-import ./model { Plan, allowed_plans, price_of_all, saving }
+import ./model { Plan, allowed_plans, price_of, price_of_all, saving }
 import ./offices/example { example_office }
 import ./offices/invent { invent_office }
 import ./rules/advice { Verdict }
@@ -218,6 +218,72 @@ fn Session.check_renewals(self, tab: BrowserTab, steps: [Step]) {
   }
 }
 
+fn Session.check_spending(self, tab: BrowserTab, steps: [Step]) {
+  expect tab.texts(css("#spending .line small"))
+    == Product.all.map(product => money(price_of(product, @prices)))
+
+  var figures = List<Text>()
+  for product in Product.all {
+    own = steps.filter(step => step.product == product)
+    figures.push("{money(paid_except(:buy, own))} → {money(paid_except(:cancel, own))}")
+    figures.push("{own.count(it => it.action != :buy)} → {own.count(it => it.action != :cancel)}")
+  }
+
+  expect tab.texts(css("#spending .line:not(.chart-head) .figure")) == figures
+}
+
+fn names(products: [Product]) -> Text {
+  in_order = Product.all.filter(product => products.has(product))
+  if products.is_empty() { "No seats" } else { in_order.map(product => product.label).join(" + ") }
+}
+
+// The list's first page has the ten largest savings.
+fn check_workstations(tab: BrowserTab, selected: [Plan]) {
+  rows = selected.sorted_by(plan => -saving(plan.steps)).first_items(10).map(plan => {
+    machine = plan.machine
+    held = names(machine.seats.map(seat => seat.product))
+    cover = if plan.verdict == :unknown {
+      "No report for {machine.last_report} days"
+    } else {
+      names(plan.cover)
+    }
+
+    "{machine.name} {machine.owner} {machine.department.label} {plan.verdict.label} "
+      + "{held} {cover} {money(saving(plan.steps))}"
+  })
+
+  expect tab.texts(css("#workstations tbody tr")) == rows
+}
+
+// Each chart that selects follows every choice but its own.
+fn Chosen.check_usage(self, tab: BrowserTab, plans: [Plan]) {
+  reporting = plans.filter(plan => plan.verdict != :unknown)
+  installs = Chosen { ..self, bands: none }.pick(reporting).flat_map(plan => @installs(plan))
+  expect tab.texts(css(".plot"))
+    == List.filled_by(12, band => "{installs.count(install => band_of(install) == band)}")
+
+  expect tab.texts(css("#applications .figure")) == App.all.map(app => {
+    holders = Chosen { ..self, apps: [app] }.pick(plans)
+    "{holders.count(plan => plan.used.has(app))} of {holders.size}"
+  })
+
+  groups = Chosen { ..self, combination: none }.pick(reporting)
+    .group_by(plan => plan.used)
+    .values()
+    .sorted_by(group => (-group.size, group[0].used.size))
+  expect tab.texts(css("#combinations .count")) == groups.map(group => "{group.size}")
+  expect tab.texts(css("#combinations .price"))
+    == groups.map(group => money(paid_except(:cancel, group[0].steps)))
+}
+
+fn Chosen.check_departments(self, tab: BrowserTab, plans: [Plan]) {
+  staffed = Department.all.filter(it => plans.any(plan => plan.machine.department == it))
+  expect tab.texts(css("#departments .figure"))
+    == staffed.map(it => money(saving(steps_of(Chosen { ..self, departments: [it] }.pick(plans)))))
+  expect tab.texts(css("#departments .legend button"))
+    == Verdict.all.map(it => "{it.label} {Chosen { ..self, verdicts: [it] }.pick(plans).size}")
+}
+
 fn Session.check(self, tab: BrowserTab) {
   downloaded = download(tab)
   plans = @plans(@period, downloaded: downloaded)
@@ -228,6 +294,10 @@ fn Session.check(self, tab: BrowserTab) {
   expect downloaded == selected.flat_map(plan => @csv_rows(plan)).sorted()
   @check_summary(tab, selected)
   @check_renewals(tab, steps_of(selected))
+  @check_spending(tab, steps_of(selected))
+  check_workstations(tab, selected)
+  @chosen.check_usage(tab, plans)
+  @chosen.check_departments(tab, plans)
 }
 
 fn play(tab: BrowserTab, moves: [Move], today: time.Date = first_day) {
