@@ -41,6 +41,20 @@ test "settings that can't be read give the first office" {
   expect headline(tab) == first
 }
 
+test "a saved quote is used only if it's a price that the form would take" {
+  tab = open_tab("/")
+  first = headline(tab)
+  tab.click("Try a quote")
+  tab.type("Quote for Gantry", "777")
+  tab.click("Apply")
+  saved = tab.stored(:local, "settings") else panic("nothing was saved")
+  (quote, is_used) = each((0, false), (1, true), (9_999, true), (10_000, false))
+  tab.store(:local, "settings", saved.replace("777", "{quote}"))
+  tab.reload()
+  expect tab.is_visible("Edit 1 quote") == is_used
+  expect (headline(tab) != first) == is_used
+}
+
 test "the page fits a phone" {
   tab = open_tab("/")
   tab.resize(360, 800)

@@ -25,8 +25,9 @@ pub fn seats_for(products: [Product], today: time.Date) -> List<Seat> {
   })
 }
 
-test "every contract renews after today and within a year" {
+test "every contract renews on the first of a month, after today and within a year" {
   today = time.Date.parse(each("2027-01-01", "2027-03-01", "2027-12-31", "2028-02-29"))
     else panic("not a date")
   expect seats_for(Product.all, today).all(seat => 1 <= seat.renewal <= 366)
+  expect seats_for(Product.all, today).all(seat => today.plus_days(seat.renewal)?.day == 1)
 }

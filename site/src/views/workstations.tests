@@ -1,5 +1,5 @@
 import test_tabs { css, open_tab, wait }
-import ../helpers { choose, open_example }
+import ../helpers { choose, open_example, status }
 
 with test_tabs
 
@@ -27,6 +27,9 @@ test "the list follows the charts, and can be searched by owner" {
   tab.type(css("#workstations input[type=search]"), "fay")
   wait(1s)
   expect tab.texts(css("{rows} > :first-child")) == ["FIN-01 Fay Lindqvist"]
+
+  // The search narrows only the list.
+  expect status(tab) == "2 of 7 workstations · saves $260 a year"
 }
 
 test "a smaller selection isn't hidden by being on a later page" {
