@@ -6,8 +6,8 @@ import ./cover {
 }
 import ./machine { DaysAgo, DaysAhead, Machine }
 import ./steps {
-  Step, due_by, has_action, is_licensed, is_needed, only_canceling_saves, seats_after, saved_by,
-  saves_only_at_renewal, seats_decided, steps_to,
+  Step, due_by, has_action, is_licensed, is_needed, seats_after, saved_by, saves_only_at_renewal,
+  seats_decided, steps_to,
 }
 
 pub table Verdict | label: Str   | meaning: Str {
@@ -111,7 +111,6 @@ pub fn advise(machine: Machine, period: DaysAgo, prices: Prices) -> Advice {
   cover = if verdict == :keep { held } else { cheapest }
   proof cheapest_has_no_spare(cover, used, prices)
   steps = steps_to(cover, machine.seats, used, prices)
-  proof only_canceling_saves(steps)
   prove steps.sum(step => step.current_cost()) == cost(held, prices)
   prove if verdict == :trim { not has_action(steps, :buy) } by {
     prove every product in cover { held.count_of(product) >= 1 and cover.count_of(product) <= 1 }

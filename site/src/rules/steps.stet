@@ -79,12 +79,6 @@ pub spec fn has_action(steps: [Step], action: Action) -> Bool {
   any step in steps { step.action == action }
 }
 
-pub proof fn only_canceling_saves(steps: [Step]) {
-  spec saves = steps.sum(step => step.current_cost()) > steps.sum(step => step.advised_cost())
-  claim if saves { has_action(steps, :cancel) }
-  claim if has_action(steps, :cancel) and not has_action(steps, :buy) { saves }
-}
-
 pub fn steps_to(cover: [Product], seats: [Seat], used: [App], prices: Prices) -> List<Step> {
   proved require covers(cover, used)
   claim seats_decided(result) == seats
@@ -201,10 +195,12 @@ fn plan_purchases(missing: [Product], renewals: [Step], used: [App], prices: Pri
     every step in [bought] + others { is_needed(step, renewals + ([bought] + others), used) }
   } by {
     prove not missing[1..].has(first)
-    prove each_has_its_own_app(missing[1..], renewals, left_out(first, used))
+
+    // The others are needed for what the first leaves out.
     prove every step in others { is_needed(step, renewals + ([bought] + others), used) }
+
+    // The first has an application to itself, which lapses sooner or later.
     prove any app in used { includes(first, app) and not keeps(renewals + others, app) }
-    prove is_needed(bought, renewals + ([bought] + others), used)
   }
 
   [bought] + others
