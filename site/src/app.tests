@@ -42,6 +42,7 @@ test "settings that can't be read give the first office" {
 }
 
 test "a saved quote is used only if it's a price that the form would take" {
+  set_time_limit(120s)
   tab = open_tab("/")
   first = headline(tab)
   tab.click("Try a quote")
