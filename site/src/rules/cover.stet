@@ -85,8 +85,9 @@ pub fn cheapest_cover(apps: [App], prices: Prices, held: [Product] = []) -> List
       beats_any_cover_with(product, rest, other, apps, held, prices)
     }
 
+    // All Access is a choice as well as the first guess, and weighing it against itself is slow.
     candidate = [product] + rest
-    if is_better(candidate, best, held, prices) { best = candidate }
+    if candidate != best and is_better(candidate, best, held, prices) { best = candidate }
   }
 
   prove every other: List<Product> {
@@ -102,15 +103,15 @@ pub fn cheapest_cover(apps: [App], prices: Prices, held: [Product] = []) -> List
 fn is_better(cover: [Product], other: [Product], held: [Product], prices: Prices) -> Bool {
   claim result == not is_as_good(other, cover, held, prices)
 
-  (total, other_total) = (prices.total(cover), prices.total(other))
-  if total != other_total { return total < other_total }
+  difference = prices.total(cover) - prices.total(other)
+  if difference != 0 { return difference < 0 }
   total_to_buy(cover, held, prices) < total_to_buy(other, held, prices)
 }
 
 fn total_to_buy(products: [Product], held: [Product], prices: Prices) -> Int {
   claim result == cost_to_buy(products, held, prices)
 
-  prices.total(products.filter(product => not held.has(product)))
+  products.sum(product => if held.has(product) { 0 } else { prices.price(product) })
 }
 
 spec fn is_as_good(cover: [Product], other: [Product], held: [Product], prices: Prices) -> Bool {
