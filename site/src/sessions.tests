@@ -343,3 +343,9 @@ test "the dates agree with the model on a leap day, in a place where March hasn'
   tab.visit("/")
   play(tab, [:period(30), :example], today: time.Date { year: 2028, month: 2, day: 29 })
 }
+
+// One machine in the third office used to be told to buy a bundle early at these prices.
+test "two new bundles that share an application are bought on the model's days" {
+  set_time_limit(120s)
+  play(open_tab("/"), [:invent, :invent, :quote(:tally, 100), :quote(:office_suite, 60)])
+}
