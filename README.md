@@ -23,16 +23,27 @@ These are proved of the advice for any one machine, with any period and prices, 
 1. **A recommendation covers every application launched within the period,** and no other choice of licenses and bundles covers them for less a year.
 2. **A machine that has stopped reporting is unknown.** Nothing is canceled or bought for it, and it saves nothing.
 3. **A paid seat saves nothing before it renews.** Each saving falls on the renewal day of a seat of that product which the machine holds.
-4. Each application that a reporting machine uses is licensed on every day from today, even while its seats change over.
-5. A machine that already has seats for all that it uses is never told to pay more a year.
+4. The steps renew or cancel each seat that the machine holds, once and on its own day, and no other seat. What they renew and buy is exactly the recommended cover, each at its own price.
+5. Each application that a reporting machine uses is licensed on every day from today, even while its seats change over.
+6. No purchase could wait another day. On its day, some application that's used has no other license.
+7. Of the covers that tie for cheapest, the recommendation is one that needs the least spent on new seats. A product that's held is never bought again.
+8. A machine that already has seats for all that it uses is never told to pay more a year, and any other that reports is Unlicensed. Keep changes nothing, Trim only cancels, and Switch cancels and buys. Both of those save money.
 
-It's also proved that selecting machines never changes their advice, that the totals are the sums over those machines, and that each date's running total counts exactly the savings up to that date. The proofs are about calls that return, so they don't rule out a panic.
+These are proved of many machines, in [filter.stet](site/src/rules/filter.stet) and [totals.stet](site/src/rules/totals.stet).
+- A selection has exactly the machines that match its departments, advice, applications, brush and combination, each once and with its advice unchanged.
+- The totals are the sums over those machines, and each of their steps is under its own date. A date's running total counts exactly the savings up to that date, and the last is the whole saving.
+
+The proofs are about calls that return, so they don't rule out a panic. They count in days from today, and stop where the page passes values to the rules or draws the answers.
 
 These are only tested:
-- **The catalog,** meaning its prices and what each bundle includes, which the proofs take on trust. A separate model checks the price of all 256 combinations, and the full office's savings.
-- Which machines a brush or a click selects, and the counts in the charts.
-- The labels Trim, Switch, Keep and Unlicensed, and that a purchase waits until it's needed.
-- The invented offices, calendar dates, the download, the saved settings and all that's drawn. Page tests read the small example back, and compare it with figures that were worked out by hand.
+- **The catalog,** meaning its prices, what each bundle includes and that a quote replaces a list price, all of which the proofs take on trust.
+- **That the page gives the rules** the chosen office, period and quotes, and turns a click or a drag into the right selection.
+- The counts in the charts, the spending on each product, and that equal combinations are listed in the same order and so match.
+- The invented offices, calendar dates, the download, the saved settings and all that's drawn.
+
+A quote's limits are checked at run time, when it's typed and when saved settings are read.
+
+[model.tests](site/src/model.tests) has a plain model with its own catalog, which tries every set of bundles and every schedule. It's compared with the rules on all 256 combinations and on thousands of awkward machines. [sessions.tests](site/src/sessions.tests) compares it with the page after each move of five fixed sessions, which change the office, period, quotes and selection. They read back every renewal date, the downloaded plan, the charts' figures and the first ten workstations. The model takes its machines from the page's own inventor. Other page tests compare the small example with figures that were worked out by hand.
 
 ## Where the brief was silent
 - **The brush and the period are separate.** The period decides what counts as used, and the brush only selects machines. Otherwise a brush over old launches would cancel something that was used yesterday. A selected machine brings its whole saving, and not just that of the chosen application.
@@ -40,7 +51,8 @@ These are only tested:
 - A machine has stopped reporting after more than 14 days of silence. Its seats count in both bills. It matches no brush or combination, since its use isn't known.
 - Seats are yearly, belong to one machine and have no refunds. A new one is paid for in full when it's first needed, so a bundle can overlap a seat that's still running, and one date can cost more.
 - An application that's used without a seat is bought today, which counts against the savings.
-- If a machine's seats tie with the cheapest cover, it keeps them.
+- If a machine's seats tie with the cheapest cover, it keeps them, even if that's only some of its seats. So in a tie, its cover may differ from the one that's named beside its combination, at the same price.
+- If two new bundles share an application that lapses before either is otherwise needed, one is bought in time for it and the other waits. It isn't always the cheaper one that's bought first.
 - A quote is in whole dollars, from 1 to 9,999, and applies to renewals and purchases alike.
 - The invented dates count from the day on which the page is opened. Contracts renew on the first of a month.
 - The search under Workstations narrows only that list.
