@@ -196,6 +196,9 @@ fn plan_purchases(missing: [Product], renewals: [Step], used: [App], prices: Pri
   } by {
     prove not missing[1..].has(first)
 
+    // Leaving out the first takes nobody else's own application, so the claim holds for the others.
+    prove each_has_its_own_app(missing[1..], renewals, left_out(first, used))
+
     // The others are needed for what the first leaves out.
     prove every step in others { is_needed(step, renewals + ([bought] + others), used) }
 
