@@ -18,12 +18,12 @@ It's written in Stet, whose pages are experimental. This one has only been tried
 The browser keeps the office, the period and the quotes. A reload or another office clears the selection.
 
 ## Its rules, and what's proved
-These are proved of the advice for any one machine, with any period and prices, in [advice.stet](site/src/rules/advice.stet).
+These are proved of the advice for any one machine, with any period and prices, in [advice.stet](site/src/rules/advice.stet). Only a machine that's reporting gets a recommendation.
 
 1. **A recommendation covers every application launched within the period,** and no other choice of licenses and bundles covers them for less a year.
 2. **A machine that has stopped reporting is unknown.** Nothing is canceled or bought for it, and it saves nothing.
 3. **A paid seat saves nothing before it renews.** Each saving falls on the renewal day of a seat of that product which the machine holds.
-4. The steps renew or cancel each seat that the machine holds, once and on its own day, and no other seat. What they renew and buy is exactly the recommended cover, each at its own price.
+4. The steps renew or cancel each seat that the machine holds, once and on its own day, and no other seat. What they renew and buy is exactly the recommended cover, or for an unknown machine what it holds, and each step is at its product's price.
 5. Each application that a reporting machine uses is licensed on every day from today, even while its seats change over.
 6. No purchase could wait another day. On its day, some application that's used has no other license.
 7. Of the covers that tie for cheapest, the recommendation is one that needs the least spent on new seats. A product that's held is never bought again.
@@ -38,7 +38,7 @@ The proofs are about calls that return, so they don't rule out a panic. They cou
 These are only tested:
 - **The catalog,** meaning its prices, what each bundle includes and that a quote replaces a list price, all of which the proofs take on trust.
 - **That the page gives the rules** the chosen office, period and quotes, and turns a click or a drag into the right selection.
-- The counts in the charts, the spending on each product, and that equal combinations are listed in the same order and so match.
+- The counts in the charts, the spending on each product, and that machines which use the same applications count as one combination.
 - The invented offices, calendar dates, the download, the saved settings and all that's drawn.
 
 A quote's limits are checked at run time, when it's typed and when saved settings are read.
