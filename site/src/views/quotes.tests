@@ -1,4 +1,4 @@
-import test_tabs { css }
+import test_tabs { css, open_tab }
 import ../helpers { headline, open_example }
 
 with test_tabs
@@ -33,4 +33,17 @@ test "a price that makes no sense stops the form, and Cancel forgets all of it" 
   expect headline(tab) == "Stop paying $1,040 a year"
   tab.click("Try a quote")
   expect tab.value("Quote for Gantry") == ""
+}
+
+test "applying a quote keeps one that another tab saved while the form was open" {
+  first = open_example()
+  second = open_tab("/")
+  first.click("Try a quote")
+  first.type("Quote for Gantry", "300")
+  second.click("Try a quote")
+  second.type("Quote for Studio Suite", "400")
+  second.click("Apply")
+  first.click("Apply")
+  expect second.texts(css("#spending-gantry small")) == ["$300"]
+  expect second.texts(css("#spending-studio_suite small")) == ["$400"]
 }
