@@ -1,0 +1,81 @@
+// Two tabs share the saved settings, so either can change them while the other has a dialog open.
+import random
+import test_tabs { BrowserTab, css, open_tab }
+import ./helpers { choose_period, open_example }
+import ./rules/catalog { Product }
+
+with test_tabs
+
+// With only three, the tabs often quote the same product.
+const quoted: List<Product> = [:office_suite, :gantry, :reel]
+
+// A product that has no quote is blank here, as its field is.
+type Quotes = Map<Product, Text>
+
+// `edits` has the fields that the person has changed from what's saved.
+data Person { tab: BrowserTab, has_form_open: Bool = false, edits: Quotes = Map() }
+
+fn Person.close_form(edit self) {
+  @has_form_open = false
+  @edits.clear()
+}
+
+fn Person.make_move(edit self, edit rng: random.Rng, edit saved: Quotes) {
+  if not @has_form_open {
+    if rng.chance(0.2) {
+      choose_period(@tab, if rng.chance(0.5) { 30 } else { 90 })
+    }
+
+    @tab.click(css("#spending header > button"))
+    @has_form_open = true
+    return
+  }
+
+  match rng.below(12) {
+    0..=5 => {
+      product = quoted[rng.below(quoted.size)]
+      @edits[product] = if rng.chance(0.25) { "" } else { "{rng.between(1, 9)}" }
+      @tab.type("Quote for {product.label}", @edits[product])
+    }
+    6..=9 => {
+      @tab.click("Apply")
+      for product, text in @edits { saved[product] = text }
+      @close_form()
+    }
+    10 if saved.any((_, text) => text != "") => {
+      @tab.click("Use list prices")
+      for product in quoted { saved[product] = "" }
+      @close_form()
+    }
+    else => {
+      @tab.click(css("dialog button", text: "Cancel"))
+      @close_form()
+    }
+  }
+}
+
+fn Person.check(self, saved: Quotes) {
+  for product, text in saved {
+    price = if text == "" { "${product.list_price}" } else { "${text}" }
+    expect @tab.texts(css("#spending-{product.name} small")) == [price]
+
+    // The form shows every quote that its buttons could replace.
+    if @has_form_open {
+      expect @tab.value("Quote for {product.label}") == (@edits.get(product) else text)
+    }
+  }
+}
+
+test "a saved quote changes only when someone who can see it changes it" (seed: Int) {
+  set_time_limit(120s)
+  var rng = random.new(seed)
+  var saved: Quotes = Map.of(quoted, product => (product, ""))
+  var people = [Person { tab: open_example() }, Person { tab: open_tab("/") }]
+  for _ in 0..40 {
+    people[rng.below(2)].make_move(edit rng, edit saved)
+    for edit person in people {
+      person.edits.retain((product, text) => text != saved[product])
+      person.check(saved)
+    }
+  }
+}
