@@ -66,9 +66,9 @@ fn Person.check(self, saved: Quotes) {
   }
 }
 
-test "a saved quote changes only when someone who can see it changes it" (seed: Int) {
+test "a saved quote changes only when someone who can see it changes it" {
   set_time_limit(120s)
-  var rng = random.new(seed)
+  var rng = random.new(each(0..2))
   var saved: Quotes = Map.of(quoted, product => (product, ""))
   var people = [Person { tab: open_example() }, Person { tab: open_tab("/") }]
   for _ in 0..40 {

@@ -6,7 +6,7 @@ import time
 import ../offices/example { example_office }
 import ../offices/invent { invent_office }
 import ../rules/advice { advise }
-import ../rules/catalog { Prices }
+import ../rules/catalog { Price, Prices, Product }
 import ../rules/machine { DaysAgo }
 
 pub table Period | days: DaysAgo {
@@ -49,7 +49,19 @@ pub fn date_in(days: Int) -> time.Date {
 
 pub fn choose_period(choice: Period) { @settings.change(it => it.period = choice) }
 
-pub fn set_prices(quoted: Prices) { @settings.change(it => it.prices = copy quoted) }
+// Only these products change, since another tab may have saved quotes for others. One that has none
+// goes back to its list price.
+pub fn change_quotes(changes: Map<Product, Price?>) {
+  @settings.change(it => {
+    for product, quote in changes {
+      if quote is some(price) {
+        it.prices.quotes[product] = price
+      } else {
+        it.prices.quotes.swap_remove(product)
+      }
+    }
+  })
+}
 
 pub fn show_example(is_shown: Bool) { @settings.change(it => it.is_example = is_shown) }
 

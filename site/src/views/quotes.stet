@@ -14,14 +14,29 @@ const rows = Product.all.map(product => Row { product, list_price: product.list_
 pub view QuotesDialog(on.close) {
   var quotes: List<Price?> = Product.all.map(product => office.prices.quotes.get(product))
 
-  fn apply() {
-    var prices = Prices {}
-    for at, product in Product.all {
-      if @quotes[at] is some(quote) { prices.quotes[product] = quote }
+  // The saved prices that the fields were last filled from.
+  var unedited = office.prices
+  live edited = Product.all.filter(it => @quotes[Int(it)] != @unedited.quotes.get(it))
+
+  // If another tab saves a quote, it shows here too, unless its field has been edited.
+  task follow_saved_quotes {
+    restart on office.prices
+
+    for product in Product.all.filter(it => not @edited.has(it)) {
+      @quotes[Int(product)] = office.prices.quotes.get(product)
     }
 
-    office.set_prices(prices)
+    @unedited = office.prices
+  }
+
+  fn apply() {
+    office.change_quotes(Map.of(@edited, product => (product, @quotes[Int(product)])))
     on.close()
+  }
+
+  fn use_list_prices() {
+    @quotes.fill(none)
+    apply()
   }
 
   <dialog.AlertDialog class="quotes" aria-label="Renewal quotes" on.close={on.close()}>
@@ -36,10 +51,7 @@ pub view QuotesDialog(on.close) {
           type="button"
           class="ghost"
           disabled={office.prices.quotes.is_empty()}
-          on.click={
-            office.set_prices(Prices {})
-            on.close()
-          }
+          on.click={use_list_prices()}
         >
           "Use list prices"
         </button>

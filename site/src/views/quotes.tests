@@ -47,3 +47,26 @@ test "applying a quote keeps one that another tab saved while the form was open"
   expect second.texts(css("#spending-gantry small")) == ["$300"]
   expect second.texts(css("#spending-studio_suite small")) == ["$400"]
 }
+
+test "applying a quote keeps one that this tab hasn't heard of yet" {
+  tab = open_example()
+  tab.click("Try a quote")
+  tab.type("Quote for Gantry", "300")
+  settings = tab.stored(:local, "settings") else panic("nothing was saved")
+  tab.store(:local, "settings", settings.replace("[]", `[["reel",400]]`), is_heard: false)
+  tab.click("Apply")
+  expect tab.texts(css("#spending-gantry small")) == ["$300"]
+  expect tab.texts(css("#spending-reel small")) == ["$400"]
+}
+
+test "a mistake still stops the form after another tab has saved a quote" {
+  first = open_example()
+  second = open_tab("/")
+  first.click("Try a quote")
+  first.type("Quote for Quill", "12.50")
+  second.click("Try a quote")
+  second.type("Quote for Reel", "400")
+  second.click("Apply")
+  first.click("Apply")
+  expect (first.value("Quote for Quill"), first.value("Quote for Reel")) == ("12.50", "400")
+}
