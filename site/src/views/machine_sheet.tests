@@ -1,5 +1,5 @@
-import test_tabs { css, role }
-import ../helpers { open_example }
+import test_tabs { css, open_tab, role }
+import ../helpers { choose_period, open_example }
 
 with test_tabs
 
@@ -36,4 +36,18 @@ test "a silent machine's sheet recommends nothing, and calls no application idle
   expect tab.texts(css("#steps li")) == ["Jul 1, 2027 Renew Studio Suite Lumen, Stencil, Reel $0"]
   tab.press("escape")
   expect tab.count(role(:dialog)) == 0
+}
+
+test "a sheet that closed when its machine left the selection stays closed" {
+  first = open_example()
+  second = open_tab("/")
+  first.click("Trim 1")
+  first.click("FIN-02")
+  expect first.count(role(:dialog)) == 1
+
+  // Its Gantry was launched 91 days ago, so it now has nothing to trim.
+  choose_period(second, 180)
+  expect first.count(role(:dialog)) == 0
+  first.click("Clear all")
+  expect first.count(role(:dialog)) == 0
 }
