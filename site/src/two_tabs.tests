@@ -79,3 +79,36 @@ test "a saved quote changes only when someone who can see it changes it" {
     }
   }
 }
+
+type Setting = period | quote | office
+
+// Each of these leaves the example's FIN-02 without its Trim, and a second call undoes that.
+fn change(tab: BrowserTab, setting: Setting, is_undo: Bool) {
+  match setting {
+    :period => choose_period(tab, if is_undo { 90 } else { 180 })
+    :quote => {
+      tab.click(css("#spending header > button"))
+      tab.type("Quote for Office Suite", if is_undo { "" } else { "999" })
+      tab.click("Apply")
+    }
+    :office => tab.click(if is_undo { "Small example" } else { "Full office" })
+  }
+}
+
+test "a sheet shows only the workstation that was opened, and only until it first closes" {
+  set_time_limit(120s)
+  first = open_example()
+  second = open_tab("/")
+  setting = each(Setting.period, Setting.quote, Setting.office)
+  is_narrowed = each(false, true)
+  if is_narrowed { first.click("Trim 1") }
+  first.click("FIN-02")
+
+  // The full office has a FIN-02 too, but it's someone else's.
+  stays_open = not is_narrowed and setting != :office
+  headings: List<Text> = if stays_open { ["FIN-02 · Gus Moreau"] } else { [] }
+  for is_undo in [false, true] {
+    change(second, setting, is_undo)
+    expect first.texts(css("dialog h2")) == headings
+  }
+}
