@@ -3,6 +3,7 @@ import fields
 import extra/data_table { DataTable, Query }
 import ../rules/advice { Advice, Verdict }
 import ../rules/catalog { App }
+import ../rules/machine { Machine }
 import ../state/selection
 import ./app_icon { AppIcon }
 import ./machine_sheet { MachineSheet }
@@ -26,7 +27,8 @@ Row is fields.Fields
 
 pub view Workstations() {
   var query = Query { page_size: 10 }
-  var opened: Text? = none
+  var opened: Machine? = none
+  live opened_advice = selection.advice.first_where(advice => @opened == advice.machine)
   live rows = selection.advice.map(row_for)
   live columns = [
     data_table.column("name", "Workstation", cell_class: "wrap", also_shows: ["owner"]),
@@ -52,6 +54,17 @@ pub view Workstations() {
     @query.page = 1
   }
 
+  // A change in another tab can take the open machine away, and its sheet mustn't come back later.
+  task forget_missing_machine {
+    run while @opened_advice is none
+
+    @opened = none
+  }
+
+  fn open(name: Str) {
+    @opened = selection.advice.first_where(advice => advice.machine.name == name)?.machine
+  }
+
   <Panel
     id="workstations"
     title="Workstations"
@@ -64,7 +77,7 @@ pub view Workstations() {
     >
       view cell(row, field) {
         match field {
-          "name" => <Name row={row} on.open={@opened = row.name}/>
+          "name" => <Name row={row} on.open={open(row.name)}/>
           "apps" => <Installed row={row}/>
           "verdict" => <span class="verdict">
             <i class="swatch {row.verdict.name}"></i>{row.verdict.label}
@@ -75,7 +88,7 @@ pub view Workstations() {
       }
     </DataTable>
   </Panel>
-  if selection.advice.first_where(it => @opened == it.machine.name) is some(advice) {
+  if @opened_advice is some(advice) {
     <MachineSheet advice={advice} on.close={@opened = none}/>
   }
 }
