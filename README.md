@@ -8,6 +8,18 @@ It's written in Stet, whose pages are experimental. This one has only been tried
     stet prove --thorough
     stet test --thorough --scripts    # some tests need Chromium
 
+## Questions for the owner
+The brief doesn't settle these. The examples are from the first office, at 90 days and list prices unless they say otherwise.
+
+1. **Should a machine that's been silent for up to 14 days be told to cancel anything?** It is now, though it may have launched something since its last report. At 30 days, SAL-26 loses Tally with 11 of those days unseen. A shorter limit would be safer, but would make every machine that's off for a vacation unknown.
+2. **Should savings be measured from today's prices?** A quote now reprices both bills, so a discount can lower the headline. With All Access at $800 it falls from $31,260 to $26,920, and at $1,200 it rises to $36,490, which includes money that isn't being paid yet. The alternative is to keep list prices in "If all seats renew".
+3. **Should old use without a seat be bought today?** It is now. At 365 days, MKT-20 is told to buy a $590 Studio Suite today, for a Reel that it last launched 328 days ago. It could be flagged for removal instead.
+4. **Should a switch count the paid months that it wastes?** It doesn't now. DES-04 buys Press Pack with eight months left on Lumen and Stencil, worth about $360, to save $450 a year. It could wait, or the sheet could show the overlap.
+5. **Should "Use list prices" and "Invent another" have an undo?** One click now erases every quote, or replaces the office, for good.
+6. **Should an office keep its dates?** They count from the day on which the page is opened. So a reload in a new month moves every renewal a month later, and a tab that's left open goes on calling its first day "Today". The first day could be saved with the office.
+7. **In a tie, should a combination name every cover that its machines get?** It names one. With Office Suite at $200, 25 machines get another at the same price, because of seats that they hold.
+8. **When either of two new bundles could be bought first, should it be the cheaper?** It isn't always, though the yearly total is the same. With Office Suite at $72, Pitch Kit at $68 and Press Pack at $288, MKT-08 pays $4 nine months early. It didn't happen in 50 offices at list prices.
+
 ## Using it
 - **Choose a period,** from 30 to 365 days. Each button shows what it would save.
 - **Select machines** by dragging across the days since last use, or by clicking applications, departments, kinds of advice or a combination. The slider under the histogram is the same brush for the keyboard. To see who has stopped using Reel, click it and brush from 91 days to Never.
@@ -18,13 +30,13 @@ It's written in Stet, whose pages are experimental. This one has only been tried
 The browser keeps the office, the period and the quotes. A reload or another office clears the selection.
 
 ## Its rules, and what's proved
-These are proved of the advice for any one machine, with any period and prices, in [advice.stet](site/src/rules/advice.stet). Only a machine that's reporting gets a recommendation.
+These are proved of the advice for any one machine, with any period and prices, in [advice.stet](site/src/rules/advice.stet). Only a machine that's reporting gets a recommendation. They go by the launches that it has reported, which may be up to 14 days behind, and an application is "used" if one of those is within the period.
 
 1. **A recommendation covers every application launched within the period,** and no other choice of licenses and bundles covers them for less a year.
 2. **A machine that has stopped reporting is unknown.** Nothing is canceled or bought for it, and it saves nothing.
 3. **A paid seat saves nothing before it renews.** Each saving falls on the renewal day of a seat of that product which the machine holds.
 4. The steps renew or cancel each seat that the machine holds, once and on its own day, and no other seat. What they renew and buy is exactly the recommended cover, or for an unknown machine what it holds, and each step is at its product's price.
-5. Each application that a reporting machine uses is licensed on every day from today, even while its seats change over.
+5. Each application that a reporting machine uses is licensed on every day from today if the steps are followed, even while its seats change over.
 6. No purchase could wait another day. On its day, some application that's used has no other license.
 7. Of the covers that tie for cheapest, the recommendation is one that needs the least spent on new seats. A product that's held is never bought again.
 8. A machine that already has seats for all that it uses is never told to pay more a year, and any other that reports is Unlicensed. Keep changes nothing, Trim only cancels, and Switch cancels and buys. Both of those save money.
@@ -38,15 +50,17 @@ The proofs are about calls that return, so they don't rule out a panic. They cou
 These are only tested:
 - **The catalog,** meaning its prices, what each bundle includes and that a quote replaces a list price, all of which the proofs take on trust.
 - **That the page gives the rules** the chosen office, period and quotes, and turns a click or a drag into the right selection.
-- The counts in the charts, the spending on each product, and that machines which use the same applications count as one combination.
+- The counts in the charts, the spending on each product, the number of seats to cancel or buy on each date, and that machines which use the same applications count as one combination.
 - The invented offices, calendar dates, the download, the saved settings and all that's drawn.
 
 A quote's limits are checked at run time, when it's typed and when saved settings are read.
 
-[model.tests](site/src/model.tests) has a plain model with its own catalog, which tries every set of bundles and every schedule. It's compared with the rules on all 256 combinations and on thousands of awkward machines. [sessions.tests](site/src/sessions.tests) compares it with the page after each move of five fixed sessions, which change the office, period, quotes and selection. They read back every renewal date, the downloaded plan, the charts' figures and the first ten workstations. The model takes its machines from the page's own inventor. Other page tests compare the small example with figures that were worked out by hand.
+[model.tests](site/src/model.tests) has a plain model with its own catalog, which tries every set of bundles and every schedule. It's compared with the rules on all 256 combinations and on thousands of awkward machines. [sessions.tests](site/src/sessions.tests) compares it with the page after each move of five fixed sessions, which change the office, period, quotes and selection. They read back every renewal date, the downloaded plan, the charts' figures and the first ten workstations. The model takes its machines from the page's own inventor. [two_tabs.tests](site/src/two_tabs.tests) has two tabs change the settings while a dialog is open. Other page tests compare the small example with figures that were worked out by hand.
 
 ## Where the brief was silent
 - **The brush and the period are separate.** The period decides what counts as used, and the brush only selects machines. Otherwise a brush over old launches would cancel something that was used yesterday. A selected machine brings its whole saving, and not just that of the chosen application.
+- Choosing several applications selects the machines that have any of them installed.
+- A kind of advice or a combination picks different machines in each period, so while one is selected, the periods' buttons may not compare the same machines.
 - A launch exactly 90 days ago is within 90 days. "Never" means not in the year that's logged.
 - A machine has stopped reporting after more than 14 days of silence. Its seats count in both bills. It matches no brush or combination, since its use isn't known.
 - Seats are yearly, belong to one machine and have no refunds. A new one is paid for in full when it's first needed, so a bundle can overlap a seat that's still running, and one date can cost more.
@@ -54,6 +68,8 @@ A quote's limits are checked at run time, when it's typed and when saved setting
 - If a machine's seats tie with the cheapest cover, it keeps them, even if that's only some of its seats. So in a tie, its cover may differ from the one that's named beside its combination, at the same price.
 - If two new bundles share an application that lapses before either is otherwise needed, one is bought in time for it and the other waits. It isn't always the cheaper one that's bought first.
 - A quote is in whole dollars, from 1 to 9,999, and applies to renewals and purchases alike.
+- Tabs share the office, the period and the quotes. Apply saves only the fields that were edited, and the rest follow what another tab saves. If two tabs edit the same quote, the later Apply wins.
+- A workstation's sheet closes if a change in another tab takes that machine out of the selection.
 - The invented dates count from the day on which the page is opened. Contracts renew on the first of a month.
 - The search under Workstations narrows only that list.
 
