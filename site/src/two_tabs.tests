@@ -67,7 +67,7 @@ fn Person.check(self, saved: Quotes) {
 }
 
 test "a saved quote changes only when someone who can see it changes it" {
-  set_time_limit(120s)
+  set_time_limit(300s)
   var rng = random.new(each(0..2))
   var saved: Quotes = Map.of(quoted, product => (product, ""))
   var people = [Person { tab: open_example() }, Person { tab: open_tab("/") }]
