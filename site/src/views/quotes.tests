@@ -19,6 +19,26 @@ test "a quote changes the covers and both bills, until the list prices are resto
   expect headline(tab) == "Stop paying $1,040 a year"
 }
 
+test "a quote may be written with a dollar sign or with zero cents" {
+  tab = open_example()
+  tab.click("Try a quote")
+  tab.type("Quote for Quill", each("$75", "75.00", "$75.00"))
+  tab.click("Apply")
+  expect tab.texts(css("#figures dd")) == ["$3,030", "$1,990", "$590"]
+}
+
+test "the form and each refusal say what a quote has to be" {
+  tab = open_example()
+  tab.click("Try a quote")
+  expect tab.has_text(css("dialog > p"), "whole dollars, from 1 to 9,999")
+  for mistake in ["12.50", "$0", "$10,000", "abc"] {
+    tab.type("Quote for Quill", mistake)
+    tab.click("Apply")
+    expect tab.texts(css("dialog .field-error")) == ["This must be whole dollars, from 1 to 9,999."]
+    expect tab.texts(css("#figures dd")) == ["$3,060", "$2,020", "$590"]
+  }
+}
+
 test "a price that makes no sense stops the form, and Cancel forgets all of it" {
   tab = open_example()
   tab.click("Try a quote")
