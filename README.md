@@ -67,7 +67,7 @@ A quote's limits are checked at run time, when it's typed and when saved setting
 - An application that's used without a seat is bought today, which counts against the savings.
 - If a machine's seats tie with the cheapest cover, it keeps them, even if that's only some of its seats. So in a tie, its cover may differ from the one that's named beside its combination, at the same price.
 - If two new bundles share an application that lapses before either is otherwise needed, one is bought in time for it and the other waits. It isn't always the cheaper one that's bought first.
-- A quote is in whole dollars, from 1 to 9,999, and applies to renewals and purchases alike.
+- A quote is in whole dollars, from 1 to 9,999, and applies to renewals and purchases alike. It may be written as "$1,200.00", whatever the browser's language. The form gives those limits, and so does each refusal, which saves nothing.
 - Tabs share the office, the period and the quotes. Apply saves only the fields that were edited, and the rest follow what another tab saves. If two tabs edit the same quote, the later Apply wins.
 - A workstation's sheet closes if a change in another tab takes that machine out of the selection.
 - The invented dates count from the day on which the page is opened. Contracts renew on the first of a month.

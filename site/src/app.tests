@@ -65,6 +65,9 @@ test "the page fits a phone" {
 
   tab.click("Try a quote")
   expect not tab.overflows_horizontally(css(".prices"))
+  tab.type("Quote for Quill", "12.50")
+  tab.click("Apply")
+  expect tab.is_visible(css(".field-error")) and not tab.overflows_horizontally(css(".prices"))
 }
 
 test "two tabs keep each other's settings" {

@@ -2,7 +2,8 @@
 import fields
 import extra/data_table
 import widgets/dialog
-import ../rules/catalog { Price, Prices, Product }
+import ../rules/catalog { Prices, Product }
+import ../rules/quote { Quote }
 import ../state/office
 import ./words { app_names, dollars }
 
@@ -12,39 +13,40 @@ Row is fields.Fields
 const rows = Product.all.map(product => Row { product, list_price: product.list_price })
 
 pub view QuotesDialog(on.close) {
-  var quotes: List<Price?> = Product.all.map(product => office.prices.quotes.get(product))
+  var quotes = Product.all.map(product => quote_in(office.prices, product))
 
   // The saved prices that the fields were last filled from.
   var unedited = office.prices
-  live edited = Product.all.filter(it => @quotes[Int(it)] != @unedited.quotes.get(it))
+  live edited = Product.all.filter(it => @quotes[Int(it)] != quote_in(@unedited, it))
 
   // If another tab saves a quote, it shows here too, unless its field has been edited.
   task follow_saved_quotes {
     restart on office.prices
 
     for product in Product.all.filter(it => not @edited.has(it)) {
-      @quotes[Int(product)] = office.prices.quotes.get(product)
+      @quotes[Int(product)] = quote_in(office.prices, product)
     }
 
     @unedited = office.prices
   }
 
-  fn apply() {
-    office.change_quotes(Map.of(@edited, product => (product, @quotes[Int(product)])))
+  fn apply(entries: List<Quote?>) {
+    office.change_quotes(Map.of(@edited, product => (product, entries[Int(product)]?.price)))
     on.close()
   }
 
   fn use_list_prices() {
     @quotes.fill(none)
-    apply()
+    apply(@quotes)
   }
 
   <dialog.AlertDialog class="quotes" aria-label="Renewal quotes" on.close={on.close()}>
     <h2>"Renewal quotes"</h2>
     <p class="muted">
-      "Enter a yearly price for one seat, and every cover is worked out again. A blank keeps the list price."
+      "Enter a yearly price for one seat, in whole dollars, from 1 to 9,999. A blank keeps the list price."
     </p>
-    <form on.submit={apply()}>
+    // Passing `form` puts a refusal beside its field.
+    <form on.submit={apply(form)}>
       <QuoteTable quotes={edit @quotes}/>
       <footer>
         <button
@@ -62,7 +64,7 @@ pub view QuotesDialog(on.close) {
   </dialog.AlertDialog>
 }
 
-view QuoteTable(edit quotes: List<Price?>) {
+view QuoteTable(edit quotes: List<Quote?>) {
   live columns = [
     data_table.column("product", "Product", sortable: false),
     data_table.column("list_price", "List price", sortable: false),
@@ -76,11 +78,17 @@ view QuoteTable(edit quotes: List<Price?>) {
         "product" => <span data-tip={app_names(row.product.apps())}>{row.product.label}</span>
         "list_price" => "{dollars(row.list_price)}"
         else => <input
+          name="entries[{Int(row.product)}]"
           inputmode="numeric"
+          autocomplete="off"
           aria-label="Quote for {row.product.label}"
           value={edit @quotes[Int(row.product)]}
         />
       }
     }
   </data_table.Table>
+}
+
+fn quote_in(prices: Prices, product: Product) -> Quote? {
+  prices.quotes.get(product).map(price => Quote { price })
 }
