@@ -8,18 +8,6 @@ It's written in Stet, whose pages are experimental. This one has only been tried
     stet prove --thorough
     stet test --thorough --scripts    # some tests need Chromium
 
-## Questions for the owner
-The brief doesn't settle these. The examples are from the first office, at 90 days and list prices unless they say otherwise.
-
-1. **Should a machine that's been silent for up to 14 days be told to cancel anything?** It is now, though it may have launched something since its last report. At 30 days, SAL-26 loses Tally with 11 of those days unseen. A shorter limit would be safer, but would make every machine that's off for a vacation unknown.
-2. **Should savings be measured from today's prices?** A quote now reprices both bills, so a discount can lower the headline. With All Access at $800 it falls from $31,260 to $26,920, and at $1,200 it rises to $36,490, which includes money that isn't being paid yet. The alternative is to keep list prices in "If all seats renew".
-3. **Should old use without a seat be bought today?** It is now. At 365 days, MKT-20 is told to buy a $590 Studio Suite today, for a Reel that it last launched 328 days ago. It could be flagged for removal instead.
-4. **Should a switch count the paid months that it wastes?** It doesn't now. DES-04 buys Press Pack with eight months left on Lumen and Stencil, worth about $360, to save $450 a year. It could wait, or the sheet could show the overlap.
-5. **Should "Use list prices" and "Invent another" have an undo?** One click now erases every quote, or replaces the office, for good.
-6. **Should an office keep its dates?** They count from the day on which the page is opened. So a reload in a new month moves every renewal a month later, and a tab that's left open goes on calling its first day "Today". The first day could be saved with the office.
-7. **In a tie, should a combination name every cover that its machines get?** It names one. With Office Suite at $200, 25 machines get another at the same price, because of seats that they hold.
-8. **When either of two new bundles could be bought first, should it be the cheaper?** It isn't always, though the yearly total is the same. With Office Suite at $72, Pitch Kit at $68 and Press Pack at $288, MKT-08 pays $4 nine months early. It didn't happen in 50 offices at list prices.
-
 ## Using it
 - **Choose a period,** from 30 to 365 days. Each button shows what it would save.
 - **Select machines** by dragging across the days since last use, or by clicking applications, departments, kinds of advice or a combination. The slider under the histogram is the same brush for the keyboard. To see who has stopped using Reel, click it and brush from 91 days to Never.
@@ -57,20 +45,26 @@ A quote's limits are checked at run time, when it's typed and when saved setting
 
 [model.tests](site/src/model.tests) has a plain model with its own catalog, which tries every set of bundles and every schedule. It's compared with the rules on all 256 combinations and on thousands of awkward machines. [sessions.tests](site/src/sessions.tests) compares it with the page after each move of five fixed sessions, which change the office, period, quotes and selection. They read back every renewal date, the downloaded plan, the charts' figures and the first ten workstations. The model takes its machines from the page's own inventor. [two_tabs.tests](site/src/two_tabs.tests) has two tabs change the settings while a dialog is open. Other page tests compare the small example with figures that were worked out by hand.
 
-## Where the brief was silent
+## Its other rules
 - **The brush and the period are separate.** The period decides what counts as used, and the brush only selects machines. Otherwise a brush over old launches would cancel something that was used yesterday. A selected machine brings its whole saving, and not just that of the chosen application.
+- Under a brush, each row of Applications names what it counts, as in "30 idle", "4 used", "4 used, 30 idle" or "None".
 - Choosing several applications selects the machines that have any of them installed.
 - A kind of advice or a combination picks different machines in each period, so while one is selected, the periods' buttons may not compare the same machines.
 - A launch exactly 90 days ago is within 90 days. "Never" means not in the year that's logged.
 - A machine has stopped reporting after more than 14 days of silence. Its seats count in both bills. It matches no brush or combination, since its use isn't known.
+- **A late report doesn't change the advice.** If a machine last reported 1 to 14 days ago and its steps cancel a seat, its sheet says beside them how many days haven't been reported, and to check before canceling. No other sheet has that warning. Every row of the downloaded plan ends with the date of its machine's last report.
 - Seats are yearly, belong to one machine and have no refunds. A new one is paid for in full when it's first needed, so a bundle can overlap a seat that's still running, and one date can cost more.
-- An application that's used without a seat is bought today, which counts against the savings.
-- If a machine's seats tie with the cheapest cover, it keeps them, even if that's only some of its seats. So in a tie, its cover may differ from the one that's named beside its combination, at the same price.
-- If two new bundles share an application that lapses before either is otherwise needed, one is bought in time for it and the other waits. It isn't always the cheaper one that's bought first.
-- A quote is in whole dollars, from 1 to 9,999, and applies to renewals and purchases alike. It may be written as "$1,200.00", whatever the browser's language. The form gives those limits, and so does each refusal, which saves nothing.
+- A saving is the difference between the next twelve months' bills. Months that are already paid for don't count for or against a switch.
+- An application that's used without a seat is bought today, however long ago in the period it was launched. That counts against the savings.
+- If a machine's seats tie with the cheapest cover, it keeps them, even if that's only some of its seats.
+- A combination names one of its cheapest covers. In a tie, some of its machines may get another at the same price.
+- If two new bundles share an application that lapses before either is otherwise needed, one is bought in time for it and the other waits. Either may be bought first.
+- A quote is in whole dollars, from 1 to 9,999. It may be written as "$1,200.00", whatever the browser's language. The form gives those limits, and so does each refusal, which saves nothing.
+- **A quote reprices both bills,** renewals and purchases alike, so a discount can lower the headline. While any quote is saved and any machine is selected, the summary also says how much less or more the recommended bill is than at list prices. That's for the very machines that are selected, in the same period, each with the advice that it would get at list prices.
+- "Use list prices" and "Invent another" have no undo.
 - Tabs share the office, the period and the quotes. Apply saves only the fields that were edited, and the rest follow what another tab saves. If two tabs edit the same quote, the later Apply wins.
 - A workstation's sheet closes if a change in another tab takes that machine out of the selection.
-- The invented dates count from the day on which the page is opened. Contracts renew on the first of a month.
+- An invented office's dates count from the day on which the page is opened. Contracts renew on the first of a month.
 - The search under Workstations narrows only that list.
 
 ## The code
