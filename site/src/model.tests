@@ -8,7 +8,7 @@ import ./offices/invent { invent_office }
 import ./rules/advice { Verdict, advise }
 import ./rules/catalog { App, Price, Prices, Product }
 import ./rules/cover { cheapest_cover }
-import ./rules/machine { Install, Machine, Seat }
+import ./rules/machine { DaysAgo, Install, Machine, Seat }
 import ./rules/steps { Step }
 
 table apps_in(product: Product) -> List<App> {
@@ -150,6 +150,11 @@ fn verdict_for(steps: [Step], held: [Product], used: [App]) -> Verdict {
   if steps.any(step => step.action == :cancel) { :trim } else { :keep }
 }
 
+fn Plan.warning(self) -> DaysAgo? {
+  is_late = 1 <= @machine.last_report <= 14
+  if is_late and @steps.any(step => step.action == :cancel) { @machine.last_report } else { none }
+}
+
 pub fn saving(steps: [Step]) -> Int {
   steps.sum(step => match step.action {
     :cancel => Int(step.price)
@@ -193,7 +198,7 @@ fn awkward_machine(edit rng: random.Rng) -> Machine {
     name: "WS-1",
     owner: "Ann",
     department: :sales,
-    last_report: if rng.chance(0.1) { 15 } else { 14 },
+    last_report: if rng.chance(0.1) { 15 } else { [0, 1, 14][rng.below(3)] },
     installs: App.all.map(
       app => Install(app, List.filled_by(rng.below(4), _ => rng.between(89, 91)))
     ),
@@ -215,9 +220,19 @@ test "an awkward machine gets a plan that the model allows" (seed: Int) {
     prices = close_prices(edit rng)
     advice = advise(machine, 90, prices)
     allowed = allowed_plans(machine, 90, prices)
-      .map(plan => (plan.verdict, plan.used, in_order(plan.steps)))
-    expect allowed.has((advice.verdict, advice.used, in_order(advice.steps)))
+      .map(plan => (plan.verdict, plan.used, in_order(plan.steps), plan.warning()))
+    expect allowed.has(
+      (advice.verdict, advice.used, in_order(advice.steps), advice.unreported_days())
+    )
   }
+}
+
+test "the first office has ten warnings at 30 days and eight at 90, as the model does" {
+  (period, warned) = each((30, 10), (90, 8))
+  machines = invent_office(1, time.Date { year: 2027, month: 3, day: 1 })
+  warnings = machines.map(machine => advise(machine, period, Prices {}).unreported_days())
+  expect warnings.count(days => days is not none) == warned
+  expect warnings == machines.map(machine => allowed_plans(machine, period, Prices {})[0].warning())
 }
 
 test "the full office shows the model's savings, before and after it's narrowed" with test_tabs {

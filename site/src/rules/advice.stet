@@ -33,6 +33,12 @@ pub fn Advice.current_cost(self) -> Int { @steps.sum(step => step.current_cost()
 pub fn Advice.advised_cost(self) -> Int { @steps.sum(step => step.advised_cost()) }
 pub fn Advice.saving(self) -> Int { @current_cost() - @advised_cost() }
 
+// If the steps cancel a seat, this is the number of days in which it may have been used unseen.
+pub fn Advice.unreported_days(self) -> DaysAgo? {
+  cancels = @steps.any(step => step.action == :cancel)
+  if cancels and @machine.last_report > 0 { @machine.last_report } else { none }
+}
+
 pub fn advise(machine: Machine, period: DaysAgo, prices: Prices) -> Advice {
   claim result.machine == machine
   claim result.current_cost() == machine.seats.sum(seat => prices.price(seat.product))
@@ -101,6 +107,18 @@ pub fn advise(machine: Machine, period: DaysAgo, prices: Prices) -> Advice {
   claim if result.verdict == :keep { not cancels and not buys }
   claim if result.verdict == :trim { cancels and not buys and result.saving() > 0 }
   claim if result.verdict == :switch { cancels and buys and result.saving() > 0 }
+
+  // Just the machines that cancel on a late report get a warning, which counts the missing days.
+  claim if cancels and 1 <= machine.last_report <= 14 {
+    result.unreported_days() == some(machine.last_report)
+  } else {
+    result.unreported_days() is none
+  }
+
+  // Nobody cancels a seat that may have been used since the last report without being warned.
+  claim every step in result.steps {
+    step.action != :cancel or machine.last_report == 0 or result.unreported_days() is not none
+  }
 
   if not machine.is_reporting() { return leave_alone(machine, prices) }
 

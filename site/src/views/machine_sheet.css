@@ -11,5 +11,6 @@ dl { display: grid; grid-template-columns: 1fr 1fr; gap: 1rem; margin: 0 }
 dt { color: var(--muted-foreground); font-size: 0.8rem; font-weight: 400 }
 dd { margin: 0; font-size: 1rem; font-weight: 600 }
 
+#late-report { margin: 0 0 0.6rem }
 #steps small { white-space: normal }
 .date { flex: none; width: 6rem; color: var(--muted-foreground) }

@@ -38,6 +38,7 @@ pub view MachineSheet(advice: Advice, on.close) {
     </div>
     <div>
       <h3>"What to do, and what it saves"</h3>
+      if advice.unreported_days() is some(days) { <LateReport days={days}/> }
       <Steps steps={advice.steps}/>
     </div>
   </dialog.Sheet>
@@ -59,6 +60,12 @@ view Recommendation(advice: Advice) {
       }
     </dl>
   </div>
+}
+
+view LateReport(days: Int) {
+  subject = if days == 1 { "The last day hasn't" } else { "The last {days} days haven't" }
+
+  <p id="late-report" class="alert warning">"{subject} been reported. Check before canceling."</p>
 }
 
 view Steps(steps: List<Step>) {

@@ -1,4 +1,4 @@
-import test_tabs { css, open_tab, role }
+import test_tabs { BrowserTab, css, open_tab, role, wait }
 import ../helpers { choose_period, open_example }
 
 with test_tabs
@@ -36,6 +36,39 @@ test "a silent machine's sheet recommends nothing, and calls no application idle
   expect tab.texts(css("#steps li")) == ["Jul 1, 2027 Renew Studio Suite Lumen, Stencil, Reel $0"]
   tab.press("escape")
   expect tab.count(role(:dialog)) == 0
+}
+
+fn warnings(tab: BrowserTab, name: Str) -> List<Text> {
+  tab.type("Search", name)
+  wait(1s)
+  tab.click(name)
+  expect tab.has_text(css("dialog h2"), name)
+  shown = tab.texts(css("#late-report"))
+  tab.click("Close")
+  shown
+}
+
+test "a sheet that cancels a seat on a late report says how many days are missing" {
+  set_time_limit(120s)
+  tab = open_tab("/")
+  expect warnings(tab, "SAL-26") == []
+  choose_period(tab, 30)
+  expect warnings(tab, "SAL-26")
+    == ["The last 11 days haven't been reported. Check before canceling."]
+  expect warnings(tab, "OPS-11")
+    == ["The last 14 days haven't been reported. Check before canceling."]
+  expect warnings(tab, "MKT-12") == ["The last day hasn't been reported. Check before canceling."]
+
+  // It last reported 12 days ago, but cancels nothing.
+  expect warnings(tab, "SAL-07") == []
+}
+
+test "a machine that reported today has no warning, and nor has an unknown one" {
+  set_time_limit(120s)
+  tab = open_example()
+  for name in ["SAL-01", "SAL-02", "DES-01", "DES-02", "ENG-01", "FIN-01", "FIN-02"] {
+    expect warnings(tab, name) == []
+  }
 }
 
 test "a sheet that closed when its machine left the selection stays closed" {
