@@ -138,11 +138,13 @@ fn Session.date(self, day: Int) -> time.Date { @today.plus_days(day) else panic(
 
 fn Session.csv_rows(self, plan: Plan) -> List<Text> {
   whose = "{plan.machine.name},{plan.machine.owner},{plan.machine.department.label}"
+  reported = @date(-plan.machine.last_report)
   plan.steps
     .filter(step => step.action != :renew)
-    .map(
-      step => "{@date(step.day)},{step.action.label},{step.product.label},{whose},{saving([step])}"
-    )
+    .map(step => {
+      change = "{@date(step.day)},{step.action.label},{step.product.label}"
+      "{change},{whose},{saving([step])},{reported}"
+    })
     .sorted()
 }
 

@@ -7,7 +7,7 @@ import ../state/office
 import ../state/selection
 
 const headings: List<Text> = [
-  "Date", "Action", "Product", "Workstation", "Owner", "Department", "Saving (USD)",
+  "Date", "Action", "Product", "Workstation", "Owner", "Department", "Saving (USD)", "Last report",
 ]
 
 pub view DownloadButton() {
@@ -46,6 +46,7 @@ fn rows_for(advice: Advice) -> List<List<Text>> {
       machine.owner,
       machine.department.label,
       "{step.saving()}",
+      "{office.date_in(-machine.last_report)}",
     ])
   }
 
