@@ -11,6 +11,12 @@ pub fn choose_period(tab: BrowserTab, days: Int) {
   tab.click(css("#periods b", text: "{days} days"))
 }
 
+pub fn apply_quote(tab: BrowserTab, product: Str, text: Str) {
+  tab.click(css("#spending header > button"))
+  tab.type("Quote for {product}", text)
+  tab.click("Apply")
+}
+
 pub fn headline(tab: BrowserTab) -> Text { tab.texts(css("#total")).join("") }
 
 // Clicks a department's or an application's row.

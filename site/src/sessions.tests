@@ -2,7 +2,7 @@
 import csv
 import test_tabs { BrowserTab, css, open_blank_tab, open_tab, wait }
 import time
-import ./helpers { choose, choose_period, status }
+import ./helpers { apply_quote, choose, choose_period, status }
 import ./model { Plan, allowed_plans, price_of, price_of_all, saving }
 import ./offices/example { example_office }
 import ./offices/invent { invent_office }
@@ -51,11 +51,7 @@ data Session {
 fn make_move(tab: BrowserTab, move: Move) {
   match move {
     :period(days) => choose_period(tab, days)
-    :quote(product, price) => {
-      tab.click(css("#spending header > button"))
-      tab.type("Quote for {product.label}", "{price}")
-      tab.click("Apply")
-    }
+    :quote(product, price) => apply_quote(tab, product.label, "{price}")
     :list_prices => {
       tab.click(css("#spending header > button"))
       tab.click("Use list prices")
@@ -206,6 +202,25 @@ fn Session.check_summary(self, tab: BrowserTab, selected: [Plan]) {
     == periods.map(days => money(saving(steps_of(@chosen.pick(@plans(days))))))
 }
 
+fn Session.check_quotes_worth(self, tab: BrowserTab, selected: [Plan]) {
+  lines = tab.texts(css("#quotes-worth"))
+  if @prices.quotes.is_empty() {
+    expect lines == []
+    return
+  }
+
+  at_list_prices = selected.map(plan => allowed_plans(plan.machine, @period, Prices {})[0])
+  quoted = paid_except(:cancel, steps_of(selected))
+  listed = paid_except(:cancel, steps_of(at_list_prices))
+  words = if quoted == listed {
+    "the same as"
+  } else {
+    "{money((quoted - listed).abs())} {if quoted < listed { "less" } else { "more" }} than"
+  }
+
+  expect lines == ["With your quotes, the recommended bill is {words} at list prices."]
+}
+
 fn Session.check_renewals(self, tab: BrowserTab, steps: [Step]) {
   days = Set.of(steps.map(step => step.day)).keys().sorted()
   expect tab.texts(css("#renewals tbody tr")) == days.map(day => @renewal_row(day, steps))
@@ -295,6 +310,7 @@ fn Session.check(self, tab: BrowserTab) {
   expect not selected.is_empty()
   expect downloaded == selected.flat_map(plan => @csv_rows(plan)).sorted()
   @check_summary(tab, selected)
+  @check_quotes_worth(tab, selected)
   @check_renewals(tab, steps_of(selected))
   @check_spending(tab, steps_of(selected))
   check_workstations(tab, selected)

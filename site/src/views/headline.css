@@ -18,6 +18,10 @@ dl { display: flex; flex-wrap: wrap; gap: 0.5rem 2rem; margin: 0 }
 dt, small { color: #b4d6d1; font-size: 0.8rem; font-weight: 400 }
 dd { margin: 0; font-size: 1.15rem; font-weight: 600 }
 
+/* This keeps its room when nothing is selected, so that the charts don't jump during a drag. */
+.comparison { min-height: 1lh; margin-top: 0.7rem }
+.comparison p { margin: 0 }
+
 .picker { display: grid; flex: 0 1 29rem; gap: 0.45rem }
 .picker p { margin: 0; font-weight: 600 }
 
@@ -30,5 +34,6 @@ dd { margin: 0; font-size: 1.15rem; font-weight: 600 }
 
 @media (max-width: 40rem) {
   .headline { padding: 1.1rem 0.9rem }
+  .comparison { min-height: 2lh }
   #periods b, #periods small { font-size: 0.72rem }
 }

@@ -1,4 +1,5 @@
-// The total saving, and the choice of period that it rests on.
+// The total saving, and the period and quotes that it rests on.
+import ../rules/list_prices { extra_over_list_prices }
 import ../rules/totals { Bill }
 import ../state/office { Period }
 import ../state/selection
@@ -29,9 +30,30 @@ pub view Headline() {
           <dd>{dollars(Bill.of(@unknown).current_cost())}</dd>
         </div>
       </dl>
+      if not office.prices.quotes.is_empty() {
+        <div class="comparison">
+          if not selection.advice.is_empty() { <QuotesWorth/> }
+        </div>
+      }
     </div>
     <PeriodPicker/>
   </section>
+}
+
+view QuotesWorth() {
+  live extra = extra_over_list_prices(selection.advice, office.period.days)
+
+  <p id="quotes-worth">
+    "With your quotes, the recommended bill is "
+    if @extra < 0 {
+      <b>"{dollars(-@extra)} less"</b> " than"
+    } else if @extra > 0 {
+      <b>"{dollars(@extra)} more"</b> " than"
+    } else {
+      <b>"the same"</b> " as"
+    }
+    " at list prices."
+  </p>
 }
 
 view PeriodPicker() {

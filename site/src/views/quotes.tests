@@ -25,6 +25,7 @@ test "a quote may be written with a dollar sign or with zero cents" {
   tab.type("Quote for Quill", each("$75", "75.00", "$75.00"))
   tab.click("Apply")
   expect tab.texts(css("#figures dd")) == ["$3,030", "$1,990", "$590"]
+  expect tab.texts(css("#quotes-worth b")) == ["$30 less"]
 }
 
 test "the form and each refusal say what a quote has to be" {
