@@ -281,7 +281,10 @@ fn Chosen.check_usage(self, tab: BrowserTab, plans: [Plan]) {
 
   expect tab.texts(css("#applications .figure")) == App.all.map(app => {
     holders = Chosen { ..self, apps: [app] }.pick(plans)
-    "{holders.count(plan => plan.used.has(app))} of {holders.size}"
+    used = holders.count(plan => plan.used.has(app))
+    if @bands is none { return "{used} of {holders.size}" }
+    counts = ["{used} used", "{holders.size - used} idle"].filter(it => not it.starts_with("0"))
+    if counts.is_empty() { "None" } else { counts.join(", ") }
   })
 
   groups = Chosen { ..self, combination: none }.pick(reporting)

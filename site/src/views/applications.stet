@@ -44,6 +44,25 @@ view AppRow(usage: AppUsage, most: Int) {
       <i class="idle" style.width="{percent(usage.idle, most)}%"></i>
       <i class="unknown" style.width="{percent(usage.unknown, most)}%"></i>
     </span>
-    <span class="figure">"{usage.used} of {usage.installed()}"</span>
+    if selection.filter.brush is none {
+      <span class="figure">"{usage.used} of {usage.installed()}"</span>
+    } else {
+      <BrushedCounts used={usage.used} idle={usage.idle}/>
+    }
   </button>
+}
+
+// No unknown machine matches a brush, so these are all the installs that the row counts.
+view BrushedCounts(used: Int, idle: Int) {
+  <span class="figure" class.two-lines={used > 0 and idle > 0}>
+    if used > 0 and idle > 0 {
+      "{used} used, " <br/> "{idle} idle"
+    } else if used > 0 {
+      "{used} used"
+    } else if idle > 0 {
+      "{idle} idle"
+    } else {
+      "None"
+    }
+  </span>
 }
