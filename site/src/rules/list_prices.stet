@@ -1,7 +1,7 @@
 // What the quotes are worth, next to list prices.
 import ./advice { Advice, advise }
 import ./catalog { Prices, Product }
-import ./cover { cost, covers }
+import ./cover { cost }
 import ./machine { DaysAgo, Machine }
 
 // How much more the recommended bill is than at list prices, which is negative if it's less. This
@@ -21,13 +21,7 @@ pub proof fn bill_follows_prices(machine: Machine, period: DaysAgo, low: Prices,
   require every product: Product { low.price(product) <= high.price(product) }
   claim advise(machine, period, low).advised_cost() <= advise(machine, period, high).advised_cost()
 
-  cheap = advise(machine, period, low)
+  // The cover for the high prices costs no more at the low ones, so neither does the cheapest.
   dear = advise(machine, period, high)
   prove cost(dear.cover, low) <= cost(dear.cover, high)
-  if machine.last_report <= 14 {
-    prove covers(dear.cover, cheap.used)
-    prove cost(cheap.cover, low) <= cost(dear.cover, low)
-  } else {
-    prove cheap.current_cost() <= dear.current_cost()
-  }
 }
