@@ -28,10 +28,12 @@ These are proved of the advice for any one machine, with any period and prices, 
 6. No purchase could wait another day. On its day, some application that's used has no other license.
 7. Of the covers that tie for cheapest, the recommendation is one that needs the least spent on new seats. A product that's held is never bought again.
 8. A machine that already has seats for all that it uses is never told to pay more a year, and any other that reports is Unlicensed. Keep changes nothing, Trim only cancels, and Switch cancels and buys. Both of those save money.
+9. **A cancellation that rests on unreported days has a warning,** with the number of those days, and no other advice has one. That the sheet shows it is only tested.
 
-These are proved of many machines, in [filter.stet](site/src/rules/filter.stet) and [totals.stet](site/src/rules/totals.stet).
+These are proved of many machines, in [filter.stet](site/src/rules/filter.stet), [totals.stet](site/src/rules/totals.stet) and [list_prices.stet](site/src/rules/list_prices.stet).
 - A selection has exactly the machines that match its departments, advice, applications, brush and combination, each once and with its advice unchanged.
 - The totals are the sums over those machines, and each of their steps is under its own date. A date's running total counts exactly the savings up to that date, and the last is the whole saving.
+- The comparison with list prices is between the same machines: their recommended bill, less that of the advice which each would get at list prices. Lower prices never raise a machine's recommended bill.
 
 The proofs are about calls that return, so they don't rule out a panic. They count in days from today, and stop where the page passes values to the rules or draws the answers.
 
@@ -39,11 +41,13 @@ These are only tested:
 - **The catalog,** meaning its prices, what each bundle includes and that a quote replaces a list price, all of which the proofs take on trust.
 - **That the page gives the rules** the chosen office, period and quotes, and turns a click or a drag into the right selection.
 - The counts in the charts, the spending on each product, the number of seats to cancel or buy on each date, and that machines which use the same applications count as one combination.
+- How a typed quote is read, which is tried for all 9,999 prices in ten spellings.
+- That the comparison with list prices is given the selected machines and their period, and when it's shown.
 - The invented offices, calendar dates, the download, the saved settings and all that's drawn.
 
 A quote's limits are checked at run time, when it's typed and when saved settings are read.
 
-[model.tests](site/src/model.tests) has a plain model with its own catalog, which tries every set of bundles and every schedule. It's compared with the rules on all 256 combinations and on thousands of awkward machines. [sessions.tests](site/src/sessions.tests) compares it with the page after each move of five fixed sessions, which change the office, period, quotes and selection. They read back every renewal date, the downloaded plan, the charts' figures and the first ten workstations. The model takes its machines from the page's own inventor. [two_tabs.tests](site/src/two_tabs.tests) has two tabs change the settings while a dialog is open. Other page tests compare the small example with figures that were worked out by hand.
+[model.tests](site/src/model.tests) has a plain model with its own catalog, which tries every set of bundles and every schedule. It's compared with the rules on all 256 combinations and on thousands of awkward machines. [sessions.tests](site/src/sessions.tests) compares it with the page after each move of five fixed sessions, which change the office, period, quotes and selection. They read back every renewal date, the downloaded plan, the comparison with list prices, the charts' figures and the first ten workstations. The model takes its machines from the page's own inventor. [two_tabs.tests](site/src/two_tabs.tests) has two tabs change the settings while a dialog is open. Other page tests compare the small example with figures that were worked out by hand.
 
 ## Its other rules
 - **The brush and the period are separate.** The period decides what counts as used, and the brush only selects machines. Otherwise a brush over old launches would cancel something that was used yesterday. A selected machine brings its whole saving, and not just that of the chosen application.
