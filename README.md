@@ -11,11 +11,12 @@ It's written in Stet, whose pages are experimental. This one has only been tried
 ## Using it
 - **Choose a period,** from 30 to 365 days. Each button shows what it would save.
 - **Select machines** by dragging across the days since last use, or by clicking applications, departments, kinds of advice or a combination. The slider under the histogram is the same brush for the keyboard. To see who has stopped using Reel, click it and brush from 91 days to Never.
-- **Open a workstation** to see its launches, and what to cancel or buy on which day.
+- **Open a workstation** to see its launches, and what to cancel, buy or move on which day.
+- **Move spare seats** is a switch in "Savings by renewal date". While it's on, as it is at first, a paid seat that one machine no longer needs takes the place of another's purchase. Turn it off if your contracts forbid that.
 - **Try a quote** to see what a vendor's new price would change, and **download the plan** for the selected machines as CSV.
 - **Small example** has seven machines that you can check by hand, and **Invent another** makes a new office.
 
-The browser keeps the office, the period and the quotes. A reload or another office clears the selection.
+The browser keeps the office, the period, the quotes and the switch. A reload or another office clears the selection.
 
 ## Its rules, and what's proved
 These are proved of the advice for any one machine, with any period and prices, in [advice.stet](site/src/rules/advice.stet). Only a machine that's reporting gets a recommendation. They go by the launches that it has reported, which may be up to 14 days behind, and an application is "used" if one of those is within the period.
@@ -57,19 +58,30 @@ A quote's limits are checked at run time, when it's typed and when saved setting
 - A launch exactly 90 days ago is within 90 days. "Never" means not in the year that's logged.
 - A machine has stopped reporting after more than 14 days of silence. Its seats count in both bills. It matches no brush or combination, since its use isn't known.
 - **A late report doesn't change the advice.** If a machine last reported 1 to 14 days ago and its steps cancel a seat, its sheet says beside them how many days haven't been reported, and to check before canceling. No other sheet has that warning. Every row of the downloaded plan ends with the date of its machine's last report.
-- Seats are yearly, belong to one machine and have no refunds. A new one is paid for in full when it's first needed, so a bundle can overlap a seat that's still running, and one date can cost more.
+- Seats are yearly, are on one machine at a time and have no refunds. A new one is paid for in full when it's first needed, so a bundle can overlap a seat that's still running, and one date can cost more.
 - A saving is the difference between the next twelve months' bills. Months that are already paid for don't count for or against a switch.
-- An application that's used without a seat is bought today, however long ago in the period it was launched. That counts against the savings.
+- An application that's used without a seat gets one today, however long ago in the period it was launched. That counts against the savings.
 - If a machine's seats tie with the cheapest cover, it keeps them, even if that's only some of its seats.
 - A combination names one of its cheapest covers. In a tie, some of its machines may get another at the same price.
 - If two new bundles share an application that lapses before either is otherwise needed, one is bought in time for it and the other waits. Either may be bought first.
 - A quote is in whole dollars, from 1 to 9,999. It may be written as "$1,200.00", whatever the browser's language. The form gives those limits, and so does each refusal, which saves nothing.
 - **A quote reprices both bills,** renewals and purchases alike, so a discount can lower the headline. While any quote is saved and any machine is selected, the summary also says how much less or more the recommended bill is than at list prices. That's for the very machines that are selected, in the same period, each with the advice that it would get at list prices.
 - "Use list prices" and "Invent another" have no undo.
-- Tabs share the office, the period and the quotes. Apply saves only the fields that were edited, and the rest follow what another tab saves. If two tabs edit the same quote, the later Apply wins.
+- Tabs share the office, the period, the quotes and the switch. Apply saves only the fields that were edited, and the rest follow what another tab saves. If two tabs edit the same quote, the later Apply wins.
 - A workstation's sheet closes if a change in another tab takes that machine out of the selection.
 - An invented office's dates count from the day on which the page is opened. Contracts renew on the first of a month.
 - The search under Workstations narrows only that list.
+
+## How seats move
+With "Move spare seats" off, nothing moves. With it on:
+- A seat that the plan cancels is **spare** from the first day on which the seats that its machine is keeping, with those bought or received by that day, include all of that seat's applications that the machine uses. It stays spare through its renewal day, unless it moves.
+- Only a machine that reported today gives up a seat. A late one's seats never count as spare, so it keeps its cancellations and its warning, and another machine may buy the same product meanwhile. It may receive a seat. An unknown machine does neither.
+- Purchases are taken by date, and then by workstation name. If a seat of that very product is spare on that day, it moves on that day in place of the purchase. Of several, it's the one whose workstation's name comes first. A seat moves once at most, and a bundle moves whole.
+- Moves are worked out for the whole office, with the chosen period and quotes. A selection never changes them, so the other machine may be outside it. A selection's money counts only its own machines' steps.
+- A move costs and saves nothing on its day. On the seat's renewal day the giver stops paying for it and the receiver starts, at its price or quote. So covers, kinds of advice, yearly savings, the summary and "Where the money goes" are the same with the switch on or off.
+- A sheet and the download have two steps, the move and the change in who pays, in place of each cancellation or purchase that a move replaces.
+- The table's "Move" column counts each move that a selected machine takes part in, once, on the day of the move. A moved seat is never under "Cancel" or "Buy".
+- The line beside the switch counts the moves to selected machines, and adds up their prices. That includes a seat which moves on its own renewal day, though it's then paid for on the day that the purchase would have been.
 
 ## The code
 In site/src, rules/ has the calculation and its claims, offices/ invents the data, state/ has what's been chosen, and views/ draws it.
