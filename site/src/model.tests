@@ -70,8 +70,9 @@ fn has_gap(steps: [Step], used: [App]) -> Bool {
   days.any(day => {
     in_force = steps.filter(step => match step.action {
       :renew => true
-      :cancel => day < step.day
-      :buy => step.day <= day
+      :cancel | :move_to(_) => day < step.day
+      :buy | :move_from(_) => step.day <= day
+      :stop_paying | :start_paying => false
     })
 
     used.any(app => not in_force.any(step => apps_in(step.product).has(app)))
@@ -157,9 +158,9 @@ fn Plan.warning(self) -> DaysAgo? {
 
 pub fn saving(steps: [Step]) -> Int {
   steps.sum(step => match step.action {
-    :cancel => Int(step.price)
-    :buy => -step.price
-    :renew => 0
+    :cancel | :stop_paying => Int(step.price)
+    :buy | :start_paying => -step.price
+    :renew | :move_to(_) | :move_from(_) => 0
   })
 }
 
@@ -210,7 +211,7 @@ fn awkward_machine(edit rng: random.Rng) -> Machine {
 }
 
 fn in_order(steps: [Step]) -> List<Step> {
-  steps.sorted_by(step => (Int(step.product), step.day, Int(step.action)))
+  steps.sorted_by(step => (Int(step.product), step.day, step.action.label()))
 }
 
 test "an awkward machine gets a plan that the model allows" (seed: Int) {

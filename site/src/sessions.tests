@@ -138,7 +138,7 @@ fn Session.csv_rows(self, plan: Plan) -> List<Text> {
   plan.steps
     .filter(step => step.action != :renew)
     .map(step => {
-      change = "{@date(step.day)},{step.action.label},{step.product.label}"
+      change = "{@date(step.day)},{step.action.label()},{step.product.label}"
       "{change},{whose},{saving([step])},{reported}"
     })
     .sorted()

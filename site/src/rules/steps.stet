@@ -3,22 +3,39 @@ import ./catalog { App, Price, Prices, Product, includes }
 import ./cover { cost, covers, has_no_spare, is_only_source, left_out }
 import ./machine { DaysAhead, Seat, seats_of }
 
-pub table Action | label: Str {
-  cancel         | "Cancel"
-  buy            | "Buy"
-  renew          | "Renew"
+// When a seat moves, `move_to` and `stop_paying` take the place of its cancellation, and
+// `move_from` and `start_paying` that of a purchase. The text is the other workstation's name.
+pub type Action =
+  | cancel
+  | buy
+  | renew
+  | move_to(Text)
+  | stop_paying
+  | move_from(Text)
+  | start_paying
+
+pub fn Action.label(self) -> Text {
+  match self {
+    :cancel => "Cancel"
+    :buy => "Buy"
+    :renew => "Renew"
+    :move_to(receiver) => "Move to {receiver}"
+    :stop_paying => "Stop paying"
+    :move_from(giver) => "Move from {giver}"
+    :start_paying => "Start paying"
+  }
 }
 
 pub data Step { action: Action, product: Product, day: DaysAhead, price: Price }
 
 // What's paid on the step's day if every seat is simply renewed.
 pub fn Step.current_cost(self) -> Int {
-  if @action == :buy { 0 } else { @price }
+  if @action is :renew | :cancel | :stop_paying { @price } else { 0 }
 }
 
 // What's paid on the step's day if the advice is followed.
 pub fn Step.advised_cost(self) -> Int {
-  if @action == :cancel { 0 } else { @price }
+  if @action is :renew | :buy | :start_paying { @price } else { 0 }
 }
 
 pub fn Step.saving(self) -> Int { @current_cost() - @advised_cost() }
@@ -28,11 +45,12 @@ pub spec fn is_licensed(steps: [Step], app: App, day: Int) -> Bool {
   any step in steps { includes(step.product, app) and is_in_force(step, day) }
 }
 
-spec fn is_in_force(step: Step, day: Int) -> Bool {
+pub spec fn is_in_force(step: Step, day: Int) -> Bool {
   match step.action {
     :renew => true
-    :cancel => day < step.day
-    :buy => day >= step.day
+    :cancel | :move_to(_) => day < step.day
+    :buy | :move_from(_) => day >= step.day
+    :stop_paying | :start_paying => false
   }
 }
 

@@ -4,8 +4,9 @@ import ./machine { Seat }
 fn described(cover: [Product], seats: [(Product, Int)], used: [App]) -> List<Text> {
   if not covers(cover, used) { panic("the test's cover leaves something out") }
   held = seats.map(((product, renewal)) => Seat { product, renewal })
-  steps_to(cover, held, used, Prices {})
-    .map(step => "{step.action.name} {step.product.name} on {step.day}: {step.saving()}")
+  steps_to(cover, held, used, Prices {}).map(
+    step => "{step.action.label().lower_ascii()} {step.product.name} on {step.day}: {step.saving()}"
+  )
 }
 
 test "a seat is canceled on its own renewal day" {

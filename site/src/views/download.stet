@@ -40,7 +40,7 @@ fn rows_for(advice: Advice) -> List<List<Text>> {
     if step.action == :renew { continue }
     rows.push([
       "{office.date_in(step.day)}",
-      step.action.label,
+      step.action.label(),
       step.product.label,
       machine.name,
       machine.owner,

@@ -76,7 +76,7 @@ view Steps(steps: List<Step>) {
           if step.day == 0 { "Today" } else { "{locale.date(office.date_in(step.day))}" }
         </span>
         <div>
-          "{step.action.label} {step.product.label}"
+          "{step.action.label()} {step.product.label}"
           if step.product.apps().size > 1 { <small>{app_names(step.product.apps())}</small> }
         </div>
         <Saving amount={step.saving()}/>
