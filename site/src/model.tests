@@ -9,6 +9,7 @@ import ./rules/advice { Verdict, advise }
 import ./rules/catalog { App, Price, Prices, Product }
 import ./rules/cover { cheapest_cover }
 import ./rules/machine { DaysAgo, Install, Machine, Seat }
+import ./rules/moves { with_moves }
 import ./rules/steps { Step }
 
 table apps_in(product: Product) -> List<App> {
@@ -164,6 +165,73 @@ pub fn saving(steps: [Step]) -> Int {
   })
 }
 
+// Where several plans are allowed, the moves depend on which is taken, so this follows the rules'
+// choice among them.
+pub fn chosen_plan(machine: Machine, period: Int, prices: Prices) -> Plan {
+  allowed = allowed_plans(machine, period, prices)
+  if allowed.size == 1 { return allowed[0] }
+  chosen = in_order(advise(machine, period, prices).steps)
+  allowed.first_where(plan => in_order(plan.steps) == chosen) else panic("that plan isn't allowed")
+}
+
+pub data Transfer { giver: Text, receiver: Text, canceled: Step, bought: Step }
+
+fn Plan.spare_from(self, canceled: Step) -> Int {
+  needed = apps_in(canceled.product).filter(app => @used.has(app))
+  for day in 0..=canceled.day {
+    kept = @steps.filter(it => it.action == :renew or (it.action == :buy and it.day <= day))
+    if needed.all(app => kept.any(it => apps_in(it.product).has(app))) { return day }
+  }
+
+  canceled.day + 1
+}
+
+// Goes through the calendar with a shelf of spare seats.
+pub fn transfers(plans: [Plan]) -> List<Transfer> {
+  by_name = plans.sorted_by(plan => plan.machine.name[..])
+  var shelf = List<(Text, Step, Int)>()
+  for plan in by_name.filter(it => it.machine.last_report == 0) {
+    for step in plan.steps.filter(it => it.action == :cancel) {
+      shelf.push((plan.machine.name, step, plan.spare_from(step)))
+    }
+  }
+
+  var made = List<Transfer>()
+  for day in Set.of(plans.flat_map(plan => plan.steps.map(step => step.day))).keys().sorted() {
+    shelf.retain(((_, canceled, _)) => canceled.day >= day)
+    for plan in by_name {
+      for bought in plan.steps.filter(it => it.action == :buy and it.day == day) {
+        at = shelf.find_where(((_, it, from)) => it.product == bought.product and from <= day)
+          else continue
+        (giver, canceled, _) = shelf.remove(at)
+        made.push(Transfer { giver, receiver: plan.machine.name, canceled, bought })
+      }
+    }
+  }
+
+  made
+}
+
+pub fn Plan.after(self, made: [Transfer]) -> Plan {
+  var steps = @steps
+  for transfer in made {
+    Transfer { giver, receiver, canceled, bought } = transfer
+    if giver == @machine.name {
+      steps.remove(steps.find(canceled) else panic("the seat has gone"))
+      steps.push(Step { ..canceled, action: :move_to(receiver), day: bought.day })
+      steps.push(Step { ..canceled, action: :stop_paying })
+    }
+
+    if receiver == @machine.name {
+      steps.remove(steps.find(bought) else panic("the purchase has gone"))
+      steps.push(Step { ..bought, action: :move_from(giver) })
+      steps.push(Step { ..canceled, action: :start_paying })
+    }
+  }
+
+  Plan { ..self, steps }
+}
+
 fn total(machines: [Machine], period: Int) -> Text {
   saved = machines.sum(machine => saving(allowed_plans(machine, period, Prices {})[0].steps))
   "${saved.with_commas()}"
@@ -226,6 +294,35 @@ test "an awkward machine gets a plan that the model allows" (seed: Int) {
       (advice.verdict, advice.used, in_order(advice.steps), advice.unreported_days())
     )
   }
+}
+
+// Returns the number of moves.
+fn check_moves(machines: [Machine], period: Int, prices: Prices) -> Int {
+  plans = machines.map(machine => chosen_plan(machine, period, prices))
+  made = transfers(plans)
+  moved = with_moves(machines.map(machine => advise(machine, period, prices)))
+  expect moved.map(plan => in_order(plan.steps)) == plans.map(it => in_order(it.after(made).steps))
+  for plan in moved { expect not has_gap(plan.steps, plan.advice.used) }
+
+  made.size
+}
+
+test "an office of awkward machines, in any order, makes the model's moves" (seed: Int) {
+  var rng = random.new(seed)
+  var machines = List.filled_by(20, number => Machine {
+    ..awkward_machine(edit rng),
+    name: "WS-{number}",
+    last_report: [0, 0, 0, 0, 1, 14, 15][rng.below(7)],
+  })
+
+  rng.shuffle(edit machines)
+  _ = check_moves(machines, 90, close_prices(edit rng))
+}
+
+test "the first office makes the model's moves" {
+  (period, count) = each((30, 47), (90, 44), (365, 26))
+  machines = invent_office(1, time.Date { year: 2027, month: 3, day: 1 })
+  expect check_moves(machines, period, Prices {}) == count
 }
 
 test "the first office has ten warnings at 30 days and eight at 90, as the model does" {
