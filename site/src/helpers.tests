@@ -17,6 +17,10 @@ pub fn apply_quote(tab: BrowserTab, product: Str, text: Str) {
   tab.click("Apply")
 }
 
+pub fn toggle_moves(tab: BrowserTab) { tab.click("Move spare seats") }
+
+pub fn moves_line(tab: BrowserTab) -> Text { tab.texts(css("#moves-worth")).join("") }
+
 pub fn headline(tab: BrowserTab) -> Text { tab.texts(css("#total")).join("") }
 
 // Clicks a department's or an application's row.

@@ -4,6 +4,7 @@ import ./advice { Advice, Verdict }
 import ./age { Brush, age_of }
 import ./catalog { App }
 import ./machine { Department, Install }
+import ./moves { Plan }
 
 // An empty list lets everything through, as none does.
 pub data Filter {
@@ -24,6 +25,13 @@ pub fn Filter.select(self, fleet: [Advice]) -> List<Advice> {
   }
 
   fleet.filter(advice => @matches(advice))
+}
+
+// The moves have been made by now, so a selection can't change them.
+pub fn Filter.select_plans(self, plans: [Plan]) -> List<Plan> {
+  claim result == plans.filter(plan => @asks_for(plan.advice))
+
+  plans.filter(plan => @matches(plan.advice))
 }
 
 // What a selection means. This reads the launches themselves, and not the bands that they're put

@@ -2,6 +2,7 @@
 import ./advice { Advice }
 import ./catalog { Product }
 import ./machine { DaysAhead }
+import ./moves { Plan }
 import ./steps { Action, Step, saved_by }
 
 // Any group of steps, such as those for one product or on one day.
@@ -13,6 +14,10 @@ pub fn Bill.of(fleet: [Advice]) -> Bill {
   claim result.advised_cost() == fleet.sum(advice => advice.advised_cost())
 
   Bill { steps: fleet.flat_map(advice => advice.steps) }
+}
+
+pub fn Bill.planned(plans: [Plan]) -> Bill {
+  Bill { steps: plans.flat_map(plan => plan.steps) }
 }
 
 pub fn Bill.current_cost(self) -> Int { @steps.sum(step => step.current_cost()) }
@@ -29,6 +34,9 @@ pub fn Bill.seats(self, action: Action) -> Int { @steps.count(step => step.actio
 pub fn Bill.for_product(self, product: Product) -> Bill {
   Bill { steps: @steps.filter(step => step.product == product) }
 }
+
+// A step for each purchase that a move replaces, at the price that would have been paid.
+pub fn Bill.received(self) -> List<Step> { @steps.filter(step => step.action is :move_from(_)) }
 
 pub data Renewal { key day: DaysAhead, bill: Bill, saved_so_far: Int }
 

@@ -8,6 +8,7 @@ import ../offices/invent { invent_office }
 import ../rules/advice { advise }
 import ../rules/catalog { Price, Prices, Product }
 import ../rules/machine { DaysAgo }
+import ../rules/moves { with_moves, without_moves }
 
 pub table Period | days: DaysAgo {
   month          | 30
@@ -22,6 +23,7 @@ data Settings {
   seed: Int = 1,
   period: Period = :quarter,
   prices: Prices = Prices {},
+  moves_seats: Bool = true,
 }
 
 Settings is Json
@@ -33,6 +35,7 @@ pub live is_example = @settings.value.is_example
 pub live seed = @settings.value.seed
 pub live period = @settings.value.period
 pub live prices = @settings.value.prices
+pub live moves_seats = @settings.value.moves_seats
 
 live machines = if @is_example { example_office(@today) } else { invent_office(@seed, @today) }
 
@@ -42,12 +45,16 @@ pub live advice_by_period =
 
 pub live advice = @advice_by_period[Int(@period)]
 
+// Moves change no yearly figure, so only what shows dates has to read these.
+pub live plans = if @moves_seats { with_moves(@advice) } else { without_moves(@advice) }
+
 // A negative number of days gives a date in the past.
 pub fn date_in(days: Int) -> time.Date {
   @today.plus_days(days) else panic("the calendar has ended")
 }
 
 pub fn choose_period(choice: Period) { @settings.change(it => it.period = choice) }
+pub fn allow_moves(is_allowed: Bool) { @settings.change(it => it.moves_seats = is_allowed) }
 
 // Only these products change, since another tab may have saved quotes for others. One that has none
 // goes back to its list price.

@@ -11,6 +11,8 @@ pub var filter = Filter {}
 
 pub live advice = @filter.select(office.advice)
 pub live bill = Bill.of(@advice)
+pub live plans = @filter.select_plans(office.plans)
+pub live planned_bill = Bill.planned(@plans)
 
 // Another office may not have the department that was chosen, so it starts with nothing selected.
 task clear_for_new_office {

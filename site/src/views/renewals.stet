@@ -9,6 +9,7 @@ import ../rules/totals { Bill, Renewal }
 import ../state/office
 import ../state/selection
 import ./download { DownloadButton }
+import ./move_switch { MoveSwitch }
 import ./panel { Panel }
 import ./saving { Saving }
 import ./savings_chart { SavingsChart }
@@ -35,6 +36,7 @@ pub view Renewals() {
     hint="A paid seat saves nothing until it renews. Its replacement is bought on the day it's first needed, so one date may cost more."
   >
     view button() { <DownloadButton/> }
+    <MoveSwitch/>
     if not @renewals.is_empty() { <SavingsChart renewals={@renewals}/> }
     <RenewalTable rows={@renewals.map(row_for)}/>
   </Panel>

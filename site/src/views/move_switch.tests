@@ -1,0 +1,69 @@
+import test_tabs { css, open_tab }
+import ../helpers {
+  apply_quote, choose, choose_period, headline, moves_line, open_example, toggle_moves,
+}
+
+with test_tabs
+
+test "at list prices the small example has no moves in any period" {
+  tab = open_example()
+  for days in [30, 60, 90, 180, 365] {
+    choose_period(tab, days)
+    expect moves_line(tab) == "Moves replace no purchases."
+  }
+}
+
+test "the line counts the moves to selected machines, wherever their seats come from" {
+  tab = open_example()
+  apply_quote(tab, "All Access", "200")
+  expect headline(tab) == "Stop paying $570 a year"
+  expect moves_line(tab) == "Moves replace 1 purchase and put off $90."
+  choose(tab, "Sales")
+  expect headline(tab) == "Stop paying $30 a year"
+  expect moves_line(tab) == "Moves replace 1 purchase and put off $90."
+  choose(tab, "Sales")
+  choose(tab, "Engineering")
+  expect moves_line(tab) == "Moves replace no purchases."
+}
+
+test "the first office's moves follow the period and the selection" {
+  set_time_limit(120s)
+  tab = open_tab("/")
+  expect headline(tab) == "Stop paying $31,260 a year"
+  expect moves_line(tab) == "Moves replace 44 purchases and put off $9,060."
+  choose_period(tab, 30)
+  expect moves_line(tab) == "Moves replace 47 purchases and put off $9,380."
+  choose_period(tab, 365)
+  expect moves_line(tab) == "Moves replace 26 purchases and put off $4,660."
+  choose_period(tab, 90)
+  choose(tab, "Finance")
+  expect headline(tab) == "Stop paying $2,540 a year"
+  expect moves_line(tab) == "Moves replace 1 purchase and put off $150."
+}
+
+test "the switch stays off after a reload, in other tabs and in another office" {
+  set_time_limit(120s)
+  tab = open_tab("/")
+  earlier = open_tab("/")
+  expect tab.is_checked("Move spare seats")
+  toggle_moves(tab)
+  tab.reload()
+  tab.click("Invent another")
+  for shown in [tab, earlier, open_tab("/")] {
+    expect not shown.is_checked("Move spare seats") and shown.count(css("#moves-worth")) == 0
+  }
+
+  toggle_moves(earlier)
+  expect tab.is_checked("Move spare seats") and tab.count(css("#moves-worth")) == 1
+}
+
+test "settings that were saved before there was a switch have it on" {
+  tab = open_example()
+  toggle_moves(tab)
+  earlier =
+    `{"is_example":true,"seed":1,"period":"quarter","prices":{"quotes":[["all_access",200]]}}`
+  tab.store(:local, "settings", earlier)
+  tab.reload()
+  expect tab.is_checked("Move spare seats")
+  expect moves_line(tab) == "Moves replace 1 purchase and put off $90."
+}
