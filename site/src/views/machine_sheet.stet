@@ -9,7 +9,7 @@ import ./launch_log { LaunchLog }
 import ./saving { Saving }
 import ./words { app_names, days_ago, dollars, outcome, product_names }
 
-pub view MachineSheet(advice: Advice, on.close) {
+pub view MachineSheet(advice: Advice, steps: List<Step>, on.close) {
   live machine = advice.machine
 
   <dialog.Sheet side={:right} class="machine" aria-label={@machine.name} on.close={on.close()}>
@@ -39,7 +39,7 @@ pub view MachineSheet(advice: Advice, on.close) {
     <div>
       <h3>"What to do, and what it saves"</h3>
       if advice.unreported_days() is some(days) { <LateReport days={days}/> }
-      <Steps steps={advice.steps}/>
+      <Steps steps={steps}/>
     </div>
   </dialog.Sheet>
 }
@@ -76,11 +76,21 @@ view Steps(steps: List<Step>) {
           if step.day == 0 { "Today" } else { "{locale.date(office.date_in(step.day))}" }
         </span>
         <div>
-          "{step.action.label()} {step.product.label}"
+          {instruction(step)}
           if step.product.apps().size > 1 { <small>{app_names(step.product.apps())}</small> }
         </div>
         <Saving amount={step.saving()}/>
       </li>
     }
   </ul>
+}
+
+fn instruction(step: Step) -> Text {
+  product = step.product.label
+  match step.action {
+    :cancel | :buy | :renew => "{step.action.label()} {product}"
+    :stop_paying | :start_paying => "{step.action.label()} for {product}"
+    :move_to(receiver) => "Move {product} to {receiver}"
+    :move_from(giver) => "Move {product} from {giver}"
+  }
 }

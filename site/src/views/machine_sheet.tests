@@ -1,5 +1,5 @@
 import test_tabs { BrowserTab, css, open_tab, role, wait }
-import ../helpers { choose_period, open_example }
+import ../helpers { apply_quote, choose_period, open_example, toggle_moves }
 
 with test_tabs
 
@@ -38,15 +38,18 @@ test "a silent machine's sheet recommends nothing, and calls no application idle
   expect tab.count(role(:dialog)) == 0
 }
 
-fn warnings(tab: BrowserTab, name: Str) -> List<Text> {
+fn read_sheet(tab: BrowserTab, name: Str, selector: Str) -> List<Text> {
   tab.type("Search", name)
   wait(1s)
   tab.click(name)
   expect tab.has_text(css("dialog h2"), name)
-  shown = tab.texts(css("#late-report"))
+  shown = tab.texts(css(selector))
   tab.click("Close")
   shown
 }
+
+fn warnings(tab: BrowserTab, name: Str) -> List<Text> { read_sheet(tab, name, "#late-report") }
+fn steps_of(tab: BrowserTab, name: Str) -> List<Text> { read_sheet(tab, name, "#steps li") }
 
 test "a sheet that cancels a seat on a late report says how many days are missing" {
   set_time_limit(120s)
@@ -83,4 +86,61 @@ test "a sheet that closed when its machine left the selection stays closed" {
   expect first.count(role(:dialog)) == 0
   first.click("Clear all")
   expect first.count(role(:dialog)) == 0
+}
+
+const everything = "Quill, Tally, Podium, Flowline, Gantry, Lumen, Stencil, Reel"
+
+test "a move takes the place of one sheet's cancellation and another's purchase" {
+  set_time_limit(120s)
+  tab = open_example()
+  apply_quote(tab, "All Access", "200")
+
+  // SAL-02's All Access isn't spare until May 1, and has lapsed by July 1.
+  expect steps_of(tab, "ENG-01") == [
+    "Today Buy All Access {everything} −$200",
+    "May 1, 2027 Move Quill to SAL-02 $0",
+    "Jun 1, 2027 Stop paying for Quill $90",
+  ]
+  expect steps_of(tab, "SAL-02") == [
+    "May 1, 2027 Cancel All Access {everything} $200",
+    "May 1, 2027 Move Quill from ENG-01 $0",
+    "May 1, 2027 Buy Podium −$80",
+    "Jun 1, 2027 Start paying for Quill −$90",
+  ]
+  expect steps_of(tab, "DES-01").has("Jul 1, 2027 Buy All Access {everything} −$200")
+
+  toggle_moves(tab)
+  expect steps_of(tab, "ENG-01")
+    == ["Today Buy All Access {everything} −$200", "Jun 1, 2027 Cancel Quill $90"]
+}
+
+test "an unlicensed machine receives a bundle, and passes on the seat that this makes spare" {
+  set_time_limit(120s)
+  tab = open_tab("/")
+  expect read_sheet(tab, "DES-12", ".recommendation b")[0].starts_with("Unlicensed")
+  expect steps_of(tab, "DES-12") == [
+    "Today Move Office Suite from DES-06 Quill, Tally, Podium $0",
+    "Apr 1, 2027 Move Quill to DES-08 $0",
+    "Apr 1, 2027 Start paying for Office Suite Quill, Tally, Podium −$180",
+    "Jun 1, 2027 Stop paying for Quill $90",
+    "Jul 1, 2027 Renew Studio Suite Lumen, Stencil, Reel $0",
+  ]
+}
+
+test "a late machine keeps its cancellation and its warning, but may receive a seat" {
+  set_time_limit(120s)
+  tab = open_tab("/")
+  expect steps_of(tab, "ENG-13").has("Jun 1, 2027 Cancel Podium $80")
+  expect warnings(tab, "ENG-13")
+    == ["The last 7 days haven't been reported. Check before canceling."]
+  expect steps_of(tab, "OPS-11").has("Sep 1, 2027 Move Gantry from SAL-12 $0")
+}
+
+test "an open sheet follows the switch in another tab" {
+  first = open_example()
+  apply_quote(first, "All Access", "200")
+  first.click("ENG-01")
+  expect first.has_text(css("#steps"), "Move Quill to SAL-02")
+  toggle_moves(open_tab("/"))
+  expect first.texts(css("#steps li")).last() == "Jun 1, 2027 Cancel Quill $90"
 }
