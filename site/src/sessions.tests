@@ -2,8 +2,10 @@
 import csv
 import test_tabs { BrowserTab, css, open_blank_tab, open_tab, wait }
 import time
-import ./helpers { apply_quote, choose, choose_period, status }
-import ./model { Plan, allowed_plans, price_of, price_of_all, saving }
+import ./helpers { apply_quote, choose, choose_period, moves_line, status, toggle_moves }
+import ./model {
+  Plan, Transfer, allowed_plans, chosen_plan, price_of, price_of_all, saving, transfers,
+}
 import ./offices/example { example_office }
 import ./offices/invent { invent_office }
 import ./rules/advice { Verdict }
@@ -21,6 +23,7 @@ type Move =
   | period(Int)
   | quote(Product, Price)
   | list_prices
+  | switch
   | invent
   | example
   | reload
@@ -45,6 +48,7 @@ data Session {
   seed: Int = 1,
   period: Int = 90,
   prices: Prices = Prices {},
+  moves_seats: Bool = true,
   chosen: Chosen = Chosen {},
 }
 
@@ -56,6 +60,7 @@ fn make_move(tab: BrowserTab, move: Move) {
       tab.click(css("#spending header > button"))
       tab.click("Use list prices")
     }
+    :switch => toggle_moves(tab)
     :invent => tab.click("Invent another")
     :example => tab.click("Small example")
     :reload => tab.reload()
@@ -78,6 +83,7 @@ fn Session.follow(edit self, move: Move) {
     :period(days) => @period = days
     :quote(product, price) => @prices.quotes[product] = price
     :list_prices => @prices = Prices {}
+    :switch => @moves_seats = not @moves_seats
     :invent => {
       @seed += 1
       @is_example = false
@@ -120,17 +126,24 @@ fn Chosen.pick(self, plans: [Plan]) -> List<Plan> {
   left
 }
 
-// Where the model allows a machine several plans, this takes the one that's in the download.
-fn Session.plans(self, period: Int, downloaded: [Text] = []) -> List<Plan> {
+fn Session.plans(self, period: Int) -> List<Plan> {
   machines = if @is_example { example_office(@today) } else { invent_office(@seed, @today) }
-  machines.map(machine => {
-    allowed = allowed_plans(machine, period, @prices)
-    own_rows = downloaded.filter(row => row.contains(",{machine.name},"))
-    allowed.first_where(plan => @csv_rows(plan) == own_rows) else allowed[0]
-  })
+  machines.map(machine => chosen_plan(machine, period, @prices))
 }
 
 fn Session.date(self, day: Int) -> time.Date { @today.plus_days(day) else panic("not a date") }
+
+fn action_name(action: Action) -> Text {
+  match action {
+    :renew => "Renew"
+    :cancel => "Cancel"
+    :buy => "Buy"
+    :move_to(name) => "Move to {name}"
+    :move_from(name) => "Move from {name}"
+    :stop_paying => "Stop paying"
+    :start_paying => "Start paying"
+  }
+}
 
 fn Session.csv_rows(self, plan: Plan) -> List<Text> {
   whose = "{plan.machine.name},{plan.machine.owner},{plan.machine.department.label}"
@@ -138,7 +151,7 @@ fn Session.csv_rows(self, plan: Plan) -> List<Text> {
   plan.steps
     .filter(step => step.action != :renew)
     .map(step => {
-      change = "{@date(step.day)},{step.action.label()},{step.product.label}"
+      change = "{@date(step.day)},{action_name(step.action)},{step.product.label}"
       "{change},{whose},{saving([step])},{reported}"
     })
     .sorted()
@@ -150,17 +163,26 @@ fn Session.written_date(self, day: Int) -> Text {
   "{month} {date.day}, {date.year}"
 }
 
-fn Session.renewal_row(self, day: Int, steps: [Step]) -> Text {
+fn Session.renewal_row(self, day: Int, steps: [Step], made: [Transfer]) -> Text {
   due = steps.filter(step => step.day == day)
-  [
+  renewed = paid_for([:renew], due)
+  var cells = [
     if day == 0 { "Today" } else { @written_date(day) },
     seats_to(:cancel, due),
     seats_to(:buy, due),
-    money(paid_except(:buy, due)),
-    money(paid_except(:cancel, due)),
+    money(renewed + paid_for([:cancel, :stop_paying], due)),
+    money(renewed + paid_for([:buy, :start_paying], due)),
     money(saving(due)),
     money(saving(steps.filter(step => step.day <= day))),
-  ].join(" ")
+  ].list()
+
+  replaced = made.map(transfer => transfer.bought).filter(step => step.day == day)
+  if @moves_seats { cells.insert(3, seats_to(:buy, replaced)) }
+  cells.join(" ")
+}
+
+fn paid_for(actions: [Action], steps: [Step]) -> Int {
+  steps.filter(step => actions.has(step.action)).sum(step => step.price)
 }
 
 fn seats_to(action: Action, steps: [Step]) -> Text {
@@ -221,9 +243,19 @@ fn Session.check_quotes_worth(self, tab: BrowserTab, selected: [Plan]) {
   expect lines == ["With your quotes, the recommended bill is {words} at list prices."]
 }
 
-fn Session.check_renewals(self, tab: BrowserTab, steps: [Step]) {
+fn Session.check_moves_line(self, tab: BrowserTab, received: [Transfer]) {
+  put_off = money(received.sum(transfer => Int(transfer.bought.price)))
+  expect moves_line(tab) == match received.size {
+    _ if not @moves_seats => ""
+    0 => "Moves replace no purchases."
+    1 => "Moves replace 1 purchase and put off {put_off}."
+    else => "Moves replace {received.size} purchases and put off {put_off}."
+  }
+}
+
+fn Session.check_renewals(self, tab: BrowserTab, steps: [Step], made: [Transfer]) {
   days = Set.of(steps.map(step => step.day)).keys().sorted()
-  expect tab.texts(css("#renewals tbody tr")) == days.map(day => @renewal_row(day, steps))
+  expect tab.texts(css("#renewals tbody tr")) == days.map(day => @renewal_row(day, steps, made))
 
   // A narrow stair hides its figure, but each has a tip. The zero line comes before them.
   expect tab.count(css(".stair")) == days.size
@@ -305,16 +337,20 @@ fn Chosen.check_departments(self, tab: BrowserTab, plans: [Plan]) {
 }
 
 fn Session.check(self, tab: BrowserTab) {
-  downloaded = download(tab)
-  plans = @plans(@period, downloaded: downloaded)
+  plans = @plans(@period)
   selected = @chosen.pick(plans)
+  is_selected = Set.of(selected.map(plan => plan.machine.name))
+  made: List<Transfer> = if @moves_seats { transfers(plans) } else { [] }
+  moved = selected.map(plan => plan.after(made))
 
   // A session that selected nothing would agree with any model.
   expect not selected.is_empty()
-  expect downloaded == selected.flat_map(plan => @csv_rows(plan)).sorted()
+  expect download(tab) == moved.flat_map(plan => @csv_rows(plan)).sorted()
   @check_summary(tab, selected)
   @check_quotes_worth(tab, selected)
-  @check_renewals(tab, steps_of(selected))
+  @check_moves_line(tab, made.filter(it => is_selected.has(it.receiver)))
+  involved = made.filter(it => is_selected.has(it.giver) or is_selected.has(it.receiver))
+  @check_renewals(tab, steps_of(moved), involved)
   @check_spending(tab, steps_of(selected))
   check_workstations(tab, selected)
   @chosen.check_usage(tab, plans)
@@ -369,4 +405,12 @@ test "the dates agree with the model on a leap day, in a place where March hasn'
 test "two new bundles that share an application are bought on the model's days" {
   set_time_limit(120s)
   play(open_tab("/"), [:invent, :invent, :quote(:tally, 100), :quote(:office_suite, 60)])
+}
+
+test "the switch agrees with the model, through changes of selection, quotes and office" {
+  set_time_limit(120s)
+  play(open_tab("/"), [
+    :switch, :department(:engineering), :period(30), :switch, :quote(:flowline, 40), :switch,
+    :invent, :reload, :switch,
+  ])
 }

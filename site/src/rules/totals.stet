@@ -38,6 +38,17 @@ pub fn Bill.for_product(self, product: Product) -> Bill {
 // A step for each purchase that a move replaces, at the price that would have been paid.
 pub fn Bill.received(self) -> List<Step> { @steps.filter(step => step.action is :move_from(_)) }
 
+// A step for each move that these machines take part in. One between two of them has a step on
+// both sides, and only the receiver's is kept.
+pub fn moves_of(plans: [Plan]) -> List<Step> {
+  names = Set.of(plans.map(plan => plan.advice.machine.name))
+  plans.flat_map(plan => plan.steps.filter(step => match step.action {
+    :move_from(_) => true
+    :move_to(receiver) => not names.has(receiver)
+    else => false
+  }))
+}
+
 pub data Renewal { key day: DaysAhead, bill: Bill, saved_so_far: Int }
 
 pub fn Bill.by_day(self) -> List<Renewal> {

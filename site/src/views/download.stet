@@ -1,8 +1,8 @@
-// The selected machines' cancellations and purchases, as a spreadsheet to work through.
+// The selected machines' cancellations, purchases and moves, as a spreadsheet to work through.
 import browser
 import csv
 import icons { Icon }
-import ../rules/advice { Advice }
+import ../rules/moves { Plan }
 import ../state/office
 import ../state/selection
 
@@ -16,27 +16,27 @@ pub view DownloadButton() {
   <button
     class="primary"
     disabled={not @has_changes}
-    on.click={Files.download(File([plan_csv(selection.advice)], "seat-plan-{office.today}.csv"))}
+    on.click={Files.download(File([plan_csv(selection.plans)], "seat-plan-{office.today}.csv"))}
   >
     <Icon name={icons.download}/>
     "Download the plan"
   </button>
 }
 
-fn plan_csv(fleet: [Advice]) -> Text {
+fn plan_csv(plans: [Plan]) -> Text {
   var writer = csv.Writer.for_people(',')
   writer.write_row(headings)
 
   // Each row begins with a date such as 2027-05-01, so sorting the text puts them in date order.
-  for row in fleet.flat_map(advice => rows_for(advice)).sorted() { writer.write_row(row) }
+  for row in plans.flat_map(plan => rows_for(plan)).sorted() { writer.write_row(row) }
 
   writer.take_text()
 }
 
-fn rows_for(advice: Advice) -> List<List<Text>> {
-  machine = advice.machine
+fn rows_for(plan: Plan) -> List<List<Text>> {
+  machine = plan.advice.machine
   var rows = List<List<Text>>()
-  for step in advice.steps {
+  for step in plan.steps {
     if step.action == :renew { continue }
     rows.push([
       "{office.date_in(step.day)}",

@@ -1,6 +1,6 @@
 import csv
 import test_tabs { open_tab }
-import ../helpers { choose, choose_period, open_example }
+import ../helpers { apply_quote, choose, choose_period, open_example, toggle_moves }
 
 with test_tabs
 
@@ -40,4 +40,45 @@ test "there's no plan for machines that don't change" {
   tab = open_example()
   tab.click("Unknown 1")
   expect tab.is_disabled("Download the plan")
+}
+
+test "each side of a move has its own two rows, if its machine is selected" {
+  tab = open_example()
+  apply_quote(tab, "All Access", "200")
+  choose(tab, "Sales")
+  tab.click("Download the plan")
+  expect csv.rows(tab.downloads()[0].text(), ',')[1..].map(cells => cells.join(",")) == [
+    "2027-05-01,Buy,Podium,SAL-02,Ben Okafor,Sales,-80,2027-03-01",
+    "2027-05-01,Cancel,All Access,SAL-02,Ben Okafor,Sales,200,2027-03-01",
+    "2027-05-01,Move from ENG-01,Quill,SAL-02,Ben Okafor,Sales,0,2027-03-01",
+    "2027-06-01,Start paying,Quill,SAL-02,Ben Okafor,Sales,-90,2027-03-01",
+  ]
+
+  choose(tab, "Sales")
+  choose(tab, "Engineering")
+  tab.click("Download the plan")
+  expect csv.rows(tab.downloads()[1].text(), ',')[1..].map(cells => cells.join(",")) == [
+    "2027-03-01,Buy,All Access,ENG-01,Eli Haddad,Engineering,-200,2027-03-01",
+    "2027-05-01,Move to SAL-02,Quill,ENG-01,Eli Haddad,Engineering,0,2027-03-01",
+    "2027-06-01,Stop paying,Quill,ENG-01,Eli Haddad,Engineering,90,2027-03-01",
+  ]
+}
+
+test "the first office's rows add up to its headline, with moves or without" {
+  tab = open_tab("/")
+  (is_on, count) = each((true, 539), (false, 451))
+  if not is_on { toggle_moves(tab) }
+  tab.click("Download the plan")
+  rows = csv.rows(tab.downloads()[0].text(), ',')[1..]
+  expect rows.size == count
+  expect rows.sum(cells => cells[6].to_int() else panic("not a number")) == 31_260
+}
+
+test "a department's rows name the machines outside it that its seats move to and from" {
+  tab = open_tab("/")
+  choose(tab, "Finance")
+  tab.click("Download the plan")
+  today = csv.rows(tab.downloads()[0].text(), ',').filter(cells => cells[0] == "2027-03-01")
+  expect today.map(cells => cells[1..4].join(","))
+    == ["Move from PPL-10,Flowline,FIN-24", "Move to ENG-33,Flowline,FIN-22"]
 }

@@ -4,8 +4,8 @@ import locale
 import time
 import extra/data_table
 import ../rules/catalog { Product }
-import ../rules/steps { Action }
-import ../rules/totals { Bill, Renewal }
+import ../rules/steps { Step }
+import ../rules/totals { Renewal, moves_of }
 import ../state/office
 import ../state/selection
 import ./download { DownloadButton }
@@ -19,6 +19,7 @@ data Row {
   date: time.Date,
   cancel: List<Text>,
   buy: List<Text>,
+  move: List<Text>,
   current: Int,
   advised: Int,
   saving: Int,
@@ -28,7 +29,8 @@ data Row {
 Row is fields.Fields
 
 pub view Renewals() {
-  live renewals = selection.bill.by_day()
+  live renewals = selection.planned_bill.by_day()
+  live moves = moves_of(selection.plans)
 
   <Panel
     id="renewals"
@@ -38,7 +40,7 @@ pub view Renewals() {
     view button() { <DownloadButton/> }
     <MoveSwitch/>
     if not @renewals.is_empty() { <SavingsChart renewals={@renewals}/> }
-    <RenewalTable rows={@renewals.map(row_for)}/>
+    <RenewalTable rows={@renewals.map(renewal => row_for(renewal, @moves))}/>
   </Panel>
 }
 
@@ -47,11 +49,12 @@ view RenewalTable(rows: List<Row>) {
     data_table.column("date", "Date"),
     data_table.column("cancel", "Cancel", sortable: false, cell_class: "wrap"),
     data_table.column("buy", "Buy", sortable: false, cell_class: "wrap"),
+    data_table.column("move", "Move", sortable: false, cell_class: "wrap"),
     data_table.column("current", "If all renew", cell_class: "wide-only"),
     data_table.column("advised", "Recommended", cell_class: "wide-only"),
     data_table.column("saving", "Saving", cell_class: "card-top"),
     data_table.column("so_far", "Saved so far"),
-  ]
+  ].filter(column => column.field != "move" or office.moves_seats)
   live table = data_table.table(rows, row => "{row.date}", @columns, default_sort: "date")
 
   <data_table.Table table={@table} label="Renewals" empty="Nothing is selected, so nothing renews.">
@@ -61,6 +64,7 @@ view RenewalTable(rows: List<Row>) {
         "date" => "{locale.date(row.date)}"
         "cancel" => <Seats parts={row.cancel}/>
         "buy" => <Seats parts={row.buy}/>
+        "move" => <Seats parts={row.move}/>
         "current" => "{dollars(row.current)}"
         "advised" => "{dollars(row.advised)}"
         "saving" => <Saving amount={row.saving}/>
@@ -82,11 +86,12 @@ view Seats(parts: List<Text>) {
   </span>
 }
 
-fn row_for(renewal: Renewal) -> Row {
+fn row_for(renewal: Renewal, moves: [Step]) -> Row {
   Row {
     date: office.date_in(renewal.day),
-    cancel: seats_to(:cancel, renewal.bill),
-    buy: seats_to(:buy, renewal.bill),
+    cancel: seats_in(renewal.bill.steps.filter(step => step.action == :cancel)),
+    buy: seats_in(renewal.bill.steps.filter(step => step.action == :buy)),
+    move: seats_in(moves.filter(step => step.day == renewal.day)),
     current: renewal.bill.current_cost(),
     advised: renewal.bill.advised_cost(),
     saving: renewal.bill.saving(),
@@ -94,9 +99,9 @@ fn row_for(renewal: Renewal) -> Row {
   }
 }
 
-fn seats_to(action: Action, bill: Bill) -> List<Text> {
+fn seats_in(steps: [Step]) -> List<Text> {
   Product.all.filter_map(product => {
-    seats = bill.for_product(product).seats(action)
+    seats = steps.count(step => step.product == product)
     if seats > 0 { "{seats} {product.label}" } else { none }
   })
 }

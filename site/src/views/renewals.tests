@@ -1,5 +1,5 @@
-import test_tabs { BrowserTab, css }
-import ../helpers { choose, open_example }
+import test_tabs { BrowserTab, css, open_tab }
+import ../helpers { apply_quote, choose, open_example, toggle_moves }
 
 with test_tabs
 
@@ -7,10 +7,23 @@ fn style_of(tab: BrowserTab, selector: Str) -> Text {
   tab.attribute(css(selector), "style") else ""
 }
 
+fn rows(tab: BrowserTab) -> List<Text> { tab.texts(css("#renewals tbody tr")) }
+
 // A test's clock starts on March 1, 2027.
 test "each date has its own work and saving, and they add up to the headline" {
   tab = open_example()
-  expect tab.texts(css("#renewals tbody tr")) == [
+  expect rows(tab) == [
+    "Today – 1 Flowline – $0 $150 −$150 −$150",
+    "Apr 1, 2027 – – – $360 $360 $0 −$150",
+    "May 1, 2027 1 All Access 1 Quill, 1 Podium – $990 $170 $820 $670",
+    "Jun 1, 2027 1 Quill 1 Office Suite – $180 $270 −$90 $580",
+    "Jul 1, 2027 1 Studio Suite 1 Press Pack – $1,180 $1,070 $110 $690",
+    "Aug 1, 2027 1 Tally – – $110 $0 $110 $800",
+    "Oct 1, 2027 1 Gantry – – $240 $0 $240 $1,040",
+  ]
+
+  toggle_moves(tab)
+  expect rows(tab) == [
     "Today – 1 Flowline $0 $150 −$150 −$150",
     "Apr 1, 2027 – – $360 $360 $0 −$150",
     "May 1, 2027 1 All Access 1 Quill, 1 Podium $990 $170 $820 $670",
@@ -42,4 +55,59 @@ test "an empty selection has no renewals" {
   tab.click("Unknown 0")
   expect tab.is_visible("Nothing is selected, so nothing renews.")
   expect tab.count(css(".stair")) == 0
+}
+
+test "a move is counted once on its day if either machine is selected, and money follows renewal" {
+  tab = open_example()
+  apply_quote(tab, "All Access", "200")
+  expect rows(tab)[2..4] == [
+    "May 1, 2027 1 All Access 1 Podium 1 Quill $200 $80 $120 −$80",
+    "Jun 1, 2027 1 Quill 1 Office Suite – $180 $270 −$90 −$170",
+  ]
+
+  choose(tab, "Sales")
+  expect rows(tab)[1..] == [
+    "May 1, 2027 1 All Access 1 Podium 1 Quill $200 $80 $120 $120",
+    "Jun 1, 2027 – – – $0 $90 −$90 $30",
+  ]
+
+  choose(tab, "Sales")
+  choose(tab, "Engineering")
+  expect rows(tab) == [
+    "Today – 1 All Access – $0 $200 −$200 −$200",
+    "May 1, 2027 – – 1 Quill $0 $0 $0 −$200",
+    "Jun 1, 2027 – – – $90 $0 $90 −$110",
+  ]
+  expect tab.texts(css(".stair")) == ["−$200", "−$200", "−$110"]
+}
+
+// The cells of that date's row, under each of those headings.
+fn cells(tab: BrowserTab, date: Str, headings: [Str]) -> List<Text> {
+  row = rows(tab).find_where(text => text.starts_with(date)) else panic("there's no such date")
+  texts = tab.texts(css("#renewals tbody tr:nth-child({row + 1}) > *"))
+  columns = tab.texts(css("#renewals thead th"))
+  headings.map(heading => texts[columns.find(heading) else panic("there's no such column")])
+}
+
+test "the first office buys nothing today, and saves sooner than with the switch off" {
+  set_time_limit(120s)
+  tab = open_tab("/")
+  expect cells(tab, "Today", ["Buy", "Move", "Saving"]) == ["–", "1 Office Suite, 4 Flowline", "$0"]
+  expect cells(tab, "Apr 1, 2027", ["Cancel", "Move", "Saved so far"])
+    == ["39 Office Suite", "6 Quill, 3 Tally, 6 Podium", "$1,520"]
+  expect cells(tab, "May 1, 2027", ["Saved so far"]) == ["$15,850"]
+  expect rows(tab).last()?.ends_with(" $31,260") == true
+
+  toggle_moves(tab)
+  expect tab.texts(css("#renewals thead th"))
+    == ["Date", "Cancel", "Buy", "If all renew", "Recommended", "Saving", "Saved so far"]
+  expect cells(tab, "Today", ["Buy", "Saving"]) == ["1 Office Suite, 4 Flowline", "−$780"]
+  expect cells(tab, "May 1, 2027", ["Saved so far"]) == ["$9,090"]
+}
+
+test "a department's table has the seats that it gives away and those that it receives" {
+  tab = open_tab("/")
+  choose(tab, "Finance")
+  expect cells(tab, "Today", ["Move"]) == ["2 Flowline"]
+  expect cells(tab, "Oct 1, 2027", ["Cancel", "Saving"]) == ["–", "$0"]
 }
