@@ -71,5 +71,9 @@ view Rules() {
       <b>"A paid seat runs to its renewal."</b>
       "There are no refunds. The figures compare the next twelve months' bills, with and without the changes."
     </p>
+    <p>
+      <b>"A spare seat can move."</b>
+      "With “Move spare seats” on, a machine that reported today passes on a seat that it can do without, even to one that isn't selected. That puts off a payment, and changes no yearly saving."
+    </p>
   </footer>
 }

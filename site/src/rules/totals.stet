@@ -16,9 +16,7 @@ pub fn Bill.of(fleet: [Advice]) -> Bill {
   Bill { steps: fleet.flat_map(advice => advice.steps) }
 }
 
-pub fn Bill.planned(plans: [Plan]) -> Bill {
-  Bill { steps: plans.flat_map(plan => plan.steps) }
-}
+pub fn Bill.planned(plans: [Plan]) -> Bill { Bill { steps: plans.flat_map(plan => plan.steps) } }
 
 pub fn Bill.current_cost(self) -> Int { @steps.sum(step => step.current_cost()) }
 pub fn Bill.advised_cost(self) -> Int { @steps.sum(step => step.advised_cost()) }

@@ -1,4 +1,4 @@
-import test_tabs { css, open_tab }
+import test_tabs { css, open_tab, wait }
 import ../helpers {
   apply_quote, choose, choose_period, headline, moves_line, open_example, toggle_moves,
 }
@@ -66,4 +66,16 @@ test "settings that were saved before there was a switch have it on" {
   tab.reload()
   expect tab.is_checked("Move spare seats")
   expect moves_line(tab) == "Moves replace 1 purchase and put off $90."
+}
+
+test "the switch, its line and a sheet's moves fit a phone" {
+  set_time_limit(120s)
+  tab = open_tab("/")
+  tab.resize(320, 800)
+  expect tab.is_visible(css("#moves-worth")) and not tab.overflows_horizontally(css("#renewals"))
+  tab.type("Search", "DES-12")
+  wait(1s)
+  tab.click("DES-12")
+  expect tab.has_text(css("#steps"), "Move Office Suite from DES-06")
+  expect not tab.overflows_horizontally(css("dialog"))
 }

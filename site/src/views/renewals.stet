@@ -2,6 +2,7 @@
 import fields
 import locale
 import time
+import viewport
 import extra/data_table
 import ../rules/catalog { Product }
 import ../rules/steps { Step }
@@ -35,7 +36,7 @@ pub view Renewals() {
   <Panel
     id="renewals"
     title="Savings by renewal date"
-    hint="A paid seat saves nothing until it renews. Its replacement is bought on the day it's first needed, so one date may cost more."
+    hint="A paid seat saves nothing until it renews. A new one is bought on the day it's first needed, so one date may cost more. If a spare seat moves there instead, the payment waits for that seat's renewal."
   >
     view button() { <DownloadButton/> }
     <MoveSwitch/>
@@ -45,6 +46,9 @@ pub view Renewals() {
 }
 
 view RenewalTable(rows: List<Row>) {
+  // At these widths the rows aren't cards, and "Move" would push the savings out of view. So the
+  // two bills give way, as they do on a card.
+  live is_crowded = office.moves_seats and 768 < viewport.width < 1024
   live columns = [
     data_table.column("date", "Date"),
     data_table.column("cancel", "Cancel", sortable: false, cell_class: "wrap"),
@@ -54,7 +58,12 @@ view RenewalTable(rows: List<Row>) {
     data_table.column("advised", "Recommended", cell_class: "wide-only"),
     data_table.column("saving", "Saving", cell_class: "card-top"),
     data_table.column("so_far", "Saved so far"),
-  ].filter(column => column.field != "move" or office.moves_seats)
+  ].filter(column => match column.field {
+    "move" => office.moves_seats
+    "current" | "advised" => not @is_crowded
+    else => true
+  })
+
   live table = data_table.table(rows, row => "{row.date}", @columns, default_sort: "date")
 
   <data_table.Table table={@table} label="Renewals" empty="Nothing is selected, so nothing renews.">

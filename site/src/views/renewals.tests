@@ -111,3 +111,15 @@ test "a department's table has the seats that it gives away and those that it re
   expect cells(tab, "Today", ["Move"]) == ["2 Flowline"]
   expect cells(tab, "Oct 1, 2027", ["Cancel", "Saving"]) == ["–", "$0"]
 }
+
+test "the Move column leaves the savings in view on a phone that's on its side, or a tablet" {
+  set_time_limit(120s)
+  tab = open_tab("/")
+  for width in [769, 844, 1023, 1024] {
+    tab.resize(width, 800)
+    expect tab.bounding_box(css("#renewals table")).width < tab.bounding_box(css("#renewals")).width
+    expect cells(tab, "May 1, 2027", ["Saving", "Saved so far"]) == ["$14,330", "$15,850"]
+  }
+
+  expect cells(tab, "May 1, 2027", ["If all renew", "Recommended"]) == ["$26,730", "$12,400"]
+}
