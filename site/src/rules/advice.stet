@@ -6,8 +6,8 @@ import ./cover {
 }
 import ./machine { DaysAgo, DaysAhead, Machine }
 import ./steps {
-  Step, due_by, has_action, is_licensed, is_needed, seats_after, saved_by, saves_only_at_renewal,
-  seats_decided, steps_to,
+  Step, due_by, has_action, has_no_moves, is_licensed, is_needed, seats_after, saved_by,
+  saves_only_at_renewal, seats_decided, steps_to,
 }
 
 pub table Verdict | label: Str   | meaning: Str {
@@ -47,7 +47,7 @@ pub fn advise(machine: Machine, period: DaysAgo, prices: Prices) -> Advice {
 
   // Each seat that the machine holds is renewed or canceled once, on its own day, and no other seat
   // is. What's renewed and bought is exactly the cover, and each step is at its product's price.
-  claim seats_decided(result.steps) == machine.seats
+  claim has_no_moves(result.steps) and seats_decided(result.steps) == machine.seats
   claim every product: Product {
     seats_after(result.steps, product) == result.cover.count_of(product)
   }

@@ -81,6 +81,11 @@ pub spec fn saves_only_at_renewal(steps: [Step], seats: [Seat]) -> Bool {
   }
 }
 
+// One machine's own advice only renews, cancels and buys. Moves are made later, for the office.
+pub fn has_no_moves(steps: [Step]) -> Bool {
+  steps.all(step => step.action is :renew | :cancel | :buy)
+}
+
 // The seats that the steps renew or cancel, each with the day on which that's done.
 pub spec fn seats_decided(steps: [Step]) -> [Seat] {
   steps
@@ -99,7 +104,7 @@ pub spec fn has_action(steps: [Step], action: Action) -> Bool {
 
 pub fn steps_to(cover: [Product], seats: [Seat], used: [App], prices: Prices) -> List<Step> {
   proved require covers(cover, used)
-  claim seats_decided(result) == seats
+  claim has_no_moves(result) and seats_decided(result) == seats
   claim every product: Product { seats_after(result, product) == cover.count_of(product) }
   claim every step in result { step.price == prices.price(step.product) }
   claim every step in result {
@@ -140,7 +145,7 @@ pub fn steps_to(cover: [Product], seats: [Seat], used: [App], prices: Prices) ->
 // of the same product. Also returns the part of the cover that no seat fills.
 fn decide_renewals(cover: [Product], seats: [Seat], prices: Prices) -> (List<Step>, List<Product>) {
   claim every step in result.0 {
-    step.action != :buy and step.price == prices.price(step.product)
+    step.action is :renew | :cancel and step.price == prices.price(step.product)
   }
 
   claim seats_decided(result.0) == seats
@@ -191,6 +196,7 @@ spec fn renews(steps: [Step], product: Product) -> Bool {
 // If two new seats share an application, only the first has to be bought in time for it. That one
 // is dated last, since it can wait if the other is bought in time anyway.
 fn plan_purchases(missing: [Product], renewals: [Step], used: [App], prices: Prices) -> List<Step> {
+  proved require has_no_moves(renewals)
   claim every step in result {
     step.action == :buy and step.price == prices.price(step.product)
   }
@@ -248,6 +254,7 @@ spec fn has_no_gap(renewals: [Step], purchases: [Step], app: App) -> Bool {
 
 // A new seat is bought on the first day that one of its applications would have no license.
 fn purchase(product: Product, others: [Step], used: [App], prices: Prices) -> Step {
+  proved require has_no_moves(others)
   claim result.action == :buy
     and result.product == product
     and result.price == prices.price(product)
@@ -273,7 +280,9 @@ fn lapse_day(app: App, steps: [Step]) -> DaysAhead? {
     if result is none or day < (result else 0) { is_licensed(steps, app, day) }
   }
 
-  claim if result is some(lapse) { not is_licensed(steps, app, lapse) } else { keeps(steps, app) }
+  claim if has_no_moves(steps) {
+    if result is some(lapse) { not is_licensed(steps, app, lapse) } else { keeps(steps, app) }
+  }
 
   sources = steps.filter(step => includes(step.product, app))
   if sources.any(step => step.action == :renew) { return none }
