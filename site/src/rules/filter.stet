@@ -4,7 +4,7 @@ import ./advice { Advice, Verdict }
 import ./age { Brush, age_of }
 import ./catalog { App }
 import ./machine { Department, Install }
-import ./moves { Plan }
+import ./plan { Plan }
 
 // An empty list lets everything through, as none does.
 pub data Filter {

@@ -1,36 +1,229 @@
 // Moves paid seats that one machine can spare to others that would have bought the same product.
 import ./advice { Advice }
-import ./catalog { App, Product, includes }
+import ./catalog { Product }
 import ./machine { DaysAhead }
-import ./steps { Step }
-
-// What one machine is to do: its advice's steps, with any moves that it takes part in.
-pub type Plan { pub readonly advice: Advice, pub readonly steps: List<Step> }
+import ./plan { Move, Plan }
+import ./steps { Step, has_no_moves }
 
 pub fn without_moves(fleet: [Advice]) -> List<Plan> {
-  fleet.map(advice => Plan { advice, steps: advice.steps })
+  claim result.size == fleet.size
+    and every at, plan in result { plan.advice == fleet[at] and plan.steps == fleet[at].steps }
+
+  fleet.map(advice => Plan(advice))
 }
 
 // A step of one plan, by their positions.
 data Place { plan: Int, step: Int }
 
 pub fn with_moves(fleet: [Advice]) -> List<Plan> {
+  require fleet.all(advice => has_no_moves(advice.steps))
+  claim result.size == fleet.size and every at, plan in result { plan.advice == fleet[at] }
+
+  // Nothing is bought while a seat of that product is spare.
+  claim every plan in result {
+    every step in plan.steps {
+      step.action != :buy or nothing_is_spare(result, step.product, step.day)
+    }
+  }
+
+  // Each seat that's given arrives once, at the workstation that's named, on the day that it
+  // leaves.
+  claim moves_match(result)
+
+  // No seat is on two machines at once, or in use after it has lapsed.
+  claim each_seat_is_paid_for(result)
+
   var plans = without_moves(fleet)
-  for purchase in purchases_in_order(fleet) {
+  purchases = purchases_in_order(fleet)
+  spec var latest = 0
+  for done, purchase in purchases {
+    invariant plans.size == fleet.size and every at, plan in plans { plan.advice == fleet[at] }
+    invariant moves_match(plans)
+    invariant each_seat_is_paid_for(plans)
+    invariant have_moved_by(plans, latest)
+    invariant every later in done..purchases.size {
+      is_purchase(plans, purchases[later])
+        and step_at(plans, purchases[later])
+          == fleet[purchases[later].plan].steps[purchases[later].step]
+        and latest <= fleet[purchases[later].plan].steps[purchases[later].step].day
+    }
+
+    invariant every place: Place {
+      if is_purchase(plans, place) {
+        purchases[done..].has(place)
+          or nothing_is_spare(plans, step_at(plans, place).product, step_at(plans, place).day)
+      }
+    }
+
     wanted = fleet[purchase.plan].steps[purchase.step]
-    seat = first_spare(plans, wanted.product, wanted.day) else continue
-    renewal = plans[seat.plan].steps[seat.step].day
-    plans[seat.plan].give(seat.step, fleet[purchase.plan].machine.name, wanted.day)
-    plans[purchase.plan].receive(purchase.step, fleet[seat.plan].machine.name, renewal)
+    if first_spare(plans, wanted.product, wanted.day) is some(seat) {
+      make_move(edit plans, seat, purchase)
+    } else {
+      prove nothing_is_spare(plans, wanted.product, wanted.day)
+    }
+
+    spec latest = wanted.day
+  }
+
+  prove every at, plan in plans {
+    every index, step in plan.steps {
+      if step.action == :buy {
+        is_purchase(plans, Place { plan: at, step: index })
+          and nothing_is_spare(plans, step.product, step.day)
+      }
+    }
   }
 
   plans
 }
 
+spec fn nothing_is_spare(plans: [Plan], product: Product, day: Int) -> Bool {
+  every plan in plans { not plan.has_spare(product, day) }
+}
+
+spec fn moves_match(plans: [Plan]) -> Bool {
+  every move: Move {
+    plans.sum(plan => plan.gives(move)) == plans.sum(plan => plan.receives(move))
+  }
+}
+
+spec fn each_seat_is_paid_for(plans: [Plan]) -> Bool {
+  every product: Product {
+    every day: DaysAhead {
+      plans.sum(plan => plan.in_use(product, day)) == plans.sum(plan => plan.paid_for(product, day))
+    }
+  }
+}
+
+spec fn have_moved_by(plans: [Plan], day: Int) -> Bool {
+  every plan in plans {
+    every step in plan.steps { step.action is not :move_to(_) or step.day <= day }
+  }
+}
+
+spec fn is_purchase(plans: [Plan], place: Place) -> Bool {
+  0 <= place.plan < plans.size
+    and 0 <= place.step < plans[place.plan].steps.size
+    and step_at(plans, place).action == :buy
+}
+
+spec fn step_at(plans: [Plan], place: Place) -> Step {
+  require 0 <= place.plan < plans.size and 0 <= place.step < plans[place.plan].steps.size
+
+  plans[place.plan].steps[place.step]
+}
+
+fn make_move(edit plans: List<Plan>, seat: Place, purchase: Place) {
+  proved require is_purchase(plans, purchase) and 0 <= seat.plan < plans.size
+  proved require plans[seat.plan].may_give(seat.step, step_at(plans, purchase).day)
+  proved require step_at(plans, seat).product == step_at(plans, purchase).product
+  claim plans.size == (old plans).size
+    and every at, plan in plans { plan.advice == (old plans)[at].advice }
+  claim if moves_match(old plans) { moves_match(plans) }
+  claim if each_seat_is_paid_for(old plans) { each_seat_is_paid_for(plans) }
+  claim if have_moved_by(old plans, step_at(old plans, purchase).day) {
+    have_moved_by(plans, step_at(old plans, purchase).day)
+  }
+
+  claim every place: Place {
+    is_purchase(plans, place) == (is_purchase(old plans, place) and place != purchase)
+  }
+
+  claim every place: Place {
+    if is_purchase(plans, place) { step_at(plans, place) == step_at(old plans, place) }
+  }
+
+  claim every product: Product {
+    every day: DaysAhead {
+      if nothing_is_spare(old plans, product, day) { nothing_is_spare(plans, product, day) }
+    }
+  }
+
+  (giver, receiver) =
+    (plans[seat.plan].advice.machine.name, plans[purchase.plan].advice.machine.name)
+  moved_on = plans[purchase.plan].steps[purchase.step].day
+  renewal = plans[seat.plan].steps[seat.step].day
+  spec before = plans
+  plans[seat.plan].give(seat.step, receiver, moved_on)
+  spec between = plans
+  prove every move: Move {
+    between.sum(plan => plan.gives(move))
+        == before.sum(plan => plan.gives(move))
+          - before[seat.plan].gives(move)
+          + between[seat.plan].gives(move)
+      and between.sum(plan => plan.receives(move)) == before.sum(plan => plan.receives(move))
+  }
+
+  prove every product: Product {
+    every day: DaysAhead {
+      between.sum(plan => plan.in_use(product, day))
+          == before.sum(plan => plan.in_use(product, day))
+            - before[seat.plan].in_use(product, day)
+            + between[seat.plan].in_use(product, day)
+        and between.sum(plan => plan.paid_for(product, day))
+          == before.sum(plan => plan.paid_for(product, day))
+    }
+  }
+
+  prove every place: Place { is_purchase(between, place) == is_purchase(before, place) }
+  prove every place: Place {
+    if is_purchase(between, place) { step_at(between, place) == step_at(before, place) }
+  }
+
+  prove if have_moved_by(before, moved_on) { have_moved_by(between, moved_on) }
+  plans[purchase.plan].receive(purchase.step, giver, renewal)
+  prove every move: Move {
+    plans.sum(plan => plan.receives(move))
+        == between.sum(plan => plan.receives(move))
+          - between[purchase.plan].receives(move)
+          + plans[purchase.plan].receives(move)
+      and between.sum(plan => plan.gives(move)) == plans.sum(plan => plan.gives(move))
+  }
+
+  prove every product: Product {
+    every day: DaysAhead {
+      plans.sum(plan => plan.paid_for(product, day))
+          == between.sum(plan => plan.paid_for(product, day))
+            - between[purchase.plan].paid_for(product, day)
+            + plans[purchase.plan].paid_for(product, day)
+        and between.sum(plan => plan.in_use(product, day))
+          == plans.sum(plan => plan.in_use(product, day))
+    }
+  }
+}
+
 fn purchases_in_order(fleet: [Advice]) -> List<Place> {
+  claim every it in result {
+    0 <= it.plan < fleet.size
+      and 0 <= it.step < fleet[it.plan].steps.size
+      and fleet[it.plan].steps[it.step].action == :buy
+  }
+
+  claim every plan, advice in fleet {
+    every at, step in advice.steps { step.action != :buy or result.has(Place { plan, step: at }) }
+  }
+
+  claim every later, b in result {
+    every earlier in 0..later {
+      result[earlier] != b
+        and fleet[result[earlier].plan].steps[result[earlier].step].day
+          <= fleet[b.plan].steps[b.step].day
+    }
+  }
+
   var purchases = List<Place>()
   for plan, advice in fleet {
+    invariant every it in purchases { it.plan < plan }
+    invariant every later in 0..purchases.size {
+      every earlier in 0..later { purchases[earlier] != purchases[later] }
+    }
+
     for at, step in advice.steps {
+      invariant every it in purchases { it.plan < plan or (it.plan == plan and it.step < at) }
+      invariant every later in 0..purchases.size {
+        every earlier in 0..later { purchases[earlier] != purchases[later] }
+      }
+
       if step.action == :buy { purchases.push(Place { plan, step: at }) }
     }
   }
@@ -40,41 +233,20 @@ fn purchases_in_order(fleet: [Advice]) -> List<Place> {
 
 // Of the seats that are spare on that day, this is the one whose workstation's name comes first.
 fn first_spare(plans: [Plan], product: Product, day: DaysAhead) -> Place? {
+  claim if result is some(seat) {
+    0 <= seat.plan < plans.size
+      and plans[seat.plan].may_give(seat.step, day)
+      and plans[seat.plan].steps[seat.step].product == product
+  } else {
+    every plan in plans {
+      every at, step in plan.steps { step.product != product or not plan.may_give(at, day) }
+    }
+  }
+
   var spares = List<Place>()
   for at, plan in plans {
     if plan.spare_seat(product, day) is some(step) { spares.push(Place { plan: at, step }) }
   }
 
   spares.min_by(seat => plans[seat.plan].advice.machine.name[..])
-}
-
-// The position of the step that cancels such a seat, if the machine has one to spare on that day.
-fn Plan.spare_seat(self, product: Product, day: DaysAhead) -> Int? {
-  if @advice.machine.last_report > 0 { return none }
-  at = try @steps.find_where(it => it.action == :cancel and it.product == product and day <= it.day)
-  if @advice.used.all(app => not includes(product, app) or @keeps(app, day)) { at } else { none }
-}
-
-// Whether the application is in a seat that the machine has on that day, and will go on having.
-fn Plan.keeps(self, app: App, day: DaysAhead) -> Bool {
-  @steps.any(
-    step => includes(step.product, app) and match step.action {
-      :renew => true
-      :buy | :move_from(_) => step.day <= day
-      else => false
-    }
-  )
-}
-
-// These two leave every step at its position, and put a move before the payment that follows it.
-fn Plan.give(edit self, at: Int, receiver: Str, day: DaysAhead) {
-  canceled = @steps[at]
-  @steps[at] = Step { ..canceled, action: :move_to(receiver), day }
-  @steps.push(Step { ..canceled, action: :stop_paying })
-}
-
-fn Plan.receive(edit self, at: Int, giver: Str, renewal: DaysAhead) {
-  bought = @steps[at]
-  @steps[at] = Step { ..bought, action: :move_from(giver) }
-  @steps.push(Step { ..bought, action: :start_paying, day: renewal })
 }

@@ -2,7 +2,7 @@
 import ./advice { Advice }
 import ./catalog { Product }
 import ./machine { DaysAhead }
-import ./moves { Plan }
+import ./plan { Plan }
 import ./steps { Action, Step, saved_by }
 
 // Any group of steps, such as those for one product or on one day.
@@ -16,7 +16,15 @@ pub fn Bill.of(fleet: [Advice]) -> Bill {
   Bill { steps: fleet.flat_map(advice => advice.steps) }
 }
 
-pub fn Bill.planned(plans: [Plan]) -> Bill { Bill { steps: plans.flat_map(plan => plan.steps) } }
+pub fn Bill.planned(plans: [Plan]) -> Bill {
+  claim result.steps == plans.flat_map(plan => plan.steps)
+
+  // The dates may differ, but the bills are those of the same machines without moves.
+  claim result.current_cost() == plans.sum(plan => plan.advice.current_cost())
+  claim result.advised_cost() == plans.sum(plan => plan.advice.advised_cost())
+
+  Bill { steps: plans.flat_map(plan => plan.steps) }
+}
 
 pub fn Bill.current_cost(self) -> Int { @steps.sum(step => step.current_cost()) }
 pub fn Bill.advised_cost(self) -> Int { @steps.sum(step => step.advised_cost()) }

@@ -2,7 +2,7 @@
 import browser
 import csv
 import icons { Icon }
-import ../rules/moves { Plan }
+import ../rules/plan { Plan }
 import ../state/office
 import ../state/selection
 
