@@ -30,16 +30,18 @@ pub fn with_moves(fleet: [Advice]) -> List<Plan> {
   // leaves.
   claim moves_match(result)
 
-  // No seat is on two machines at once, or in use after it has lapsed.
+  // On each day, the machines have just as many seats of each product as are paid for. So none is
+  // on two machines at once, or in use after it has lapsed.
   claim each_seat_is_paid_for(result)
 
   var plans = without_moves(fleet)
   purchases = purchases_in_order(fleet)
   spec var latest = 0
   for done, purchase in purchases {
-    invariant plans.size == fleet.size and every at, plan in plans { plan.advice == fleet[at] }
     invariant moves_match(plans)
     invariant each_seat_is_paid_for(plans)
+
+    // The purchases that are still to come are untouched, and no sooner than any move so far.
     invariant have_moved_by(plans, latest)
     invariant every later in done..purchases.size {
       is_purchase(plans, purchases[later])
@@ -48,6 +50,7 @@ pub fn with_moves(fleet: [Advice]) -> List<Plan> {
         and latest <= fleet[purchases[later].plan].steps[purchases[later].step].day
     }
 
+    // Any that was passed over had no spare seat, and later moves make none.
     invariant every place: Place {
       if is_purchase(plans, place) {
         purchases[done..].has(place)
@@ -58,8 +61,6 @@ pub fn with_moves(fleet: [Advice]) -> List<Plan> {
     wanted = fleet[purchase.plan].steps[purchase.step]
     if first_spare(plans, wanted.product, wanted.day) is some(seat) {
       make_move(edit plans, seat, purchase)
-    } else {
-      prove nothing_is_spare(plans, wanted.product, wanted.day)
     }
 
     spec latest = wanted.day
@@ -139,32 +140,14 @@ fn make_move(edit plans: List<Plan>, seat: Place, purchase: Place) {
     }
   }
 
-  (giver, receiver) =
-    (plans[seat.plan].advice.machine.name, plans[purchase.plan].advice.machine.name)
+  giver = plans[seat.plan].advice.machine.name
+  receiver = plans[purchase.plan].advice.machine.name
   moved_on = plans[purchase.plan].steps[purchase.step].day
   renewal = plans[seat.plan].steps[seat.step].day
   spec before = plans
   plans[seat.plan].give(seat.step, receiver, moved_on)
   spec between = plans
-  prove every move: Move {
-    between.sum(plan => plan.gives(move))
-        == before.sum(plan => plan.gives(move))
-          - before[seat.plan].gives(move)
-          + between[seat.plan].gives(move)
-      and between.sum(plan => plan.receives(move)) == before.sum(plan => plan.receives(move))
-  }
-
-  prove every product: Product {
-    every day: DaysAhead {
-      between.sum(plan => plan.in_use(product, day))
-          == before.sum(plan => plan.in_use(product, day))
-            - before[seat.plan].in_use(product, day)
-            + between[seat.plan].in_use(product, day)
-        and between.sum(plan => plan.paid_for(product, day))
-          == before.sum(plan => plan.paid_for(product, day))
-    }
-  }
-
+  proof totals_follow(before, seat.plan, between[seat.plan])
   prove every place: Place { is_purchase(between, place) == is_purchase(before, place) }
   prove every place: Place {
     if is_purchase(between, place) { step_at(between, place) == step_at(before, place) }
@@ -172,22 +155,35 @@ fn make_move(edit plans: List<Plan>, seat: Place, purchase: Place) {
 
   prove if have_moved_by(before, moved_on) { have_moved_by(between, moved_on) }
   plans[purchase.plan].receive(purchase.step, giver, renewal)
-  prove every move: Move {
-    plans.sum(plan => plan.receives(move))
-        == between.sum(plan => plan.receives(move))
-          - between[purchase.plan].receives(move)
-          + plans[purchase.plan].receives(move)
-      and between.sum(plan => plan.gives(move)) == plans.sum(plan => plan.gives(move))
+  proof totals_follow(between, purchase.plan, plans[purchase.plan])
+}
+
+// When one plan changes, each of the office's totals changes by as much as that plan's own count.
+proof fn totals_follow(plans: [Plan], at: Int, changed: Plan) {
+  require 0 <= at < plans.size
+
+  spec after = plans.with_item_at(at, changed)
+  claim every move: Move {
+    after.sum(it => it.gives(move)) - plans.sum(it => it.gives(move))
+      == changed.gives(move) - plans[at].gives(move)
   }
 
-  prove every product: Product {
+  claim every move: Move {
+    after.sum(it => it.receives(move)) - plans.sum(it => it.receives(move))
+      == changed.receives(move) - plans[at].receives(move)
+  }
+
+  claim every product: Product {
     every day: DaysAhead {
-      plans.sum(plan => plan.paid_for(product, day))
-          == between.sum(plan => plan.paid_for(product, day))
-            - between[purchase.plan].paid_for(product, day)
-            + plans[purchase.plan].paid_for(product, day)
-        and between.sum(plan => plan.in_use(product, day))
-          == plans.sum(plan => plan.in_use(product, day))
+      after.sum(it => it.in_use(product, day)) - plans.sum(it => it.in_use(product, day))
+        == changed.in_use(product, day) - plans[at].in_use(product, day)
+    }
+  }
+
+  claim every product: Product {
+    every day: DaysAhead {
+      after.sum(it => it.paid_for(product, day)) - plans.sum(it => it.paid_for(product, day))
+        == changed.paid_for(product, day) - plans[at].paid_for(product, day)
     }
   }
 }
@@ -213,16 +209,12 @@ fn purchases_in_order(fleet: [Advice]) -> List<Place> {
 
   var purchases = List<Place>()
   for plan, advice in fleet {
-    invariant every it in purchases { it.plan < plan }
     invariant every later in 0..purchases.size {
       every earlier in 0..later { purchases[earlier] != purchases[later] }
     }
 
     for at, step in advice.steps {
       invariant every it in purchases { it.plan < plan or (it.plan == plan and it.step < at) }
-      invariant every later in 0..purchases.size {
-        every earlier in 0..later { purchases[earlier] != purchases[later] }
-      }
 
       if step.action == :buy { purchases.push(Place { plan, step: at }) }
     }
