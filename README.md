@@ -19,7 +19,7 @@ It's written in Stet, whose pages are experimental. This one has only been tried
 The browser keeps the office, the period, the quotes and the switch. A reload or another office clears the selection.
 
 ## Its rules, and what's proved
-These are proved of the advice for any one machine, with any period and prices, in [advice.stet](site/src/rules/advice.stet). Only a machine that's reporting gets a recommendation. They go by the launches that it has reported, which may be up to 14 days behind, and an application is "used" if one of those is within the period.
+These are proved of the advice for any one machine, before any seat moves, with any period and prices, in [advice.stet](site/src/rules/advice.stet). Only a machine that's reporting gets a recommendation. They go by the launches that it has reported, which may be up to 14 days behind, and an application is "used" if one of those is within the period.
 
 1. **A recommendation covers every application launched within the period,** and no other choice of licenses and bundles covers them for less a year.
 2. **A machine that has stopped reporting is unknown.** Nothing is canceled or bought for it, and it saves nothing.
@@ -31,24 +31,33 @@ These are proved of the advice for any one machine, with any period and prices, 
 8. A machine that already has seats for all that it uses is never told to pay more a year, and any other that reports is Unlicensed. Keep changes nothing, Trim only cancels, and Switch cancels and buys. Both of those save money.
 9. **A cancellation that rests on unreported days has a warning,** with the number of those days, and no other advice has one. That the sheet shows it is only tested.
 
+These are proved of the plan with its moves, for any office, in [plan.stet](site/src/rules/plan.stet) and [moves.stet](site/src/rules/moves.stet). With the switch off, each machine's steps are exactly its advice's.
+- **Every reporting machine has a license on every day for all that it uses.** A seat leaves only when the seats that its machine keeps, or has bought or received by then, can stand in for it.
+- **No seat is on two machines at once, or is canceled once it has moved.** Each seat that leaves arrives once, on that day, at the workstation that's named. On every day, the office's machines have exactly as many seats of each product as are paid for. Each seat that a machine holds is renewed, canceled or no longer paid for by it, once and on its renewal day.
+- **With the switch on, nothing is bought while a seat of that product is spare,** even one that moves later. That's among the machines that reported today, since no other gives up a seat.
+- **A move changes no machine's yearly saving,** and neither of its yearly bills. By any day it has saved at least as much as it would have without moves.
+- **A paid seat saves nothing before it renews,** whether it moves or not, and each step is at its product's price.
+- A seat is received only in place of a purchase of that product, on the same day. A late machine keeps its cancellations, and an unknown one only renews.
+
 These are proved of many machines, in [filter.stet](site/src/rules/filter.stet), [totals.stet](site/src/rules/totals.stet) and [list_prices.stet](site/src/rules/list_prices.stet).
-- A selection has exactly the machines that match its departments, advice, applications, brush and combination, each once and with its advice unchanged.
-- The totals are the sums over those machines, and each of their steps is under its own date. A date's running total counts exactly the savings up to that date, and the last is the whole saving.
+- A selection has exactly the machines that match its departments, advice, applications, brush and combination, each once and with its advice and its moves unchanged.
+- The totals are the sums over those machines, with the same yearly bills whether seats move or not, and each of their steps is under its own date. A date's running total counts exactly the savings up to that date, and the last is the whole saving.
 - The comparison with list prices is between the same machines: their recommended bill, less that of the advice which each would get at list prices. Lower prices never raise a machine's recommended bill.
 
 The proofs are about calls that return, so they don't rule out a panic. They count in days from today, and stop where the page passes values to the rules or draws the answers.
 
 These are only tested:
 - **The catalog,** meaning its prices, what each bundle includes and that a quote replaces a list price, all of which the proofs take on trust.
-- **That the page gives the rules** the chosen office, period and quotes, and turns a click or a drag into the right selection.
-- The counts in the charts, the spending on each product, the number of seats to cancel or buy on each date, and that machines which use the same applications count as one combination.
+- **That the page gives the rules** the chosen office, period, quotes and switch, and turns a click or a drag into the right selection.
+- **The order by name,** which decides who gets a seat among one day's purchases, and which of several spare seats moves. The proofs also take it on trust that no two workstations share a name.
+- The counts in the charts, the spending on each product, the number of seats to cancel, buy or move on each date, the line beside the switch, and that machines which use the same applications count as one combination.
 - How a typed quote is read, which is tried for all 9,999 prices in ten spellings.
 - That the comparison with list prices is given the selected machines and their period, and when it's shown.
 - The invented offices, calendar dates, the download, the saved settings and all that's drawn.
 
-A quote's limits are checked at run time, when it's typed and when saved settings are read.
+A quote's limits are checked at run time, when it's typed and when saved settings are read. That moves start from advice which has none yet is checked on every call.
 
-[model.tests](site/src/model.tests) has a plain model with its own catalog, which tries every set of bundles and every schedule. It's compared with the rules on all 256 combinations and on thousands of awkward machines. [sessions.tests](site/src/sessions.tests) compares it with the page after each move of five fixed sessions, which change the office, period, quotes and selection. They read back every renewal date, the downloaded plan, the comparison with list prices, the charts' figures and the first ten workstations. The model takes its machines from the page's own inventor. [two_tabs.tests](site/src/two_tabs.tests) has two tabs change the settings while a dialog is open. Other page tests compare the small example with figures that were worked out by hand.
+[model.tests](site/src/model.tests) has a plain model with its own catalog, which tries every set of bundles and every schedule. It's compared with the rules on all 256 combinations and on thousands of awkward machines, and its moves with theirs on hundreds of awkward offices. Where a tie allows a machine several plans, the model's moves start from the one that the rules chose. [sessions.tests](site/src/sessions.tests) compares it with the page after each change in six fixed sessions, which change the office, period, quotes, switch and selection. They read back every renewal date, the line beside the switch, the downloaded plan, the comparison with list prices, the charts' figures and the first ten workstations. The model takes its machines from the page's own inventor. [two_tabs.tests](site/src/two_tabs.tests) has two tabs change the settings while a dialog is open. Other page tests compare the small example with figures that were worked out by hand.
 
 ## Its other rules
 - **The brush and the period are separate.** The period decides what counts as used, and the brush only selects machines. Otherwise a brush over old launches would cancel something that was used yesterday. A selected machine brings its whole saving, and not just that of the chosen application.
@@ -80,7 +89,7 @@ With "Move spare seats" off, nothing moves. With it on:
 - Moves are worked out for the whole office, with the chosen period and quotes. A selection never changes them, so the other machine may be outside it. A selection's money counts only its own machines' steps.
 - A move costs and saves nothing on its day. On the seat's renewal day the giver stops paying for it and the receiver starts, at its price or quote. So covers, kinds of advice, yearly savings, the summary and "Where the money goes" are the same with the switch on or off.
 - A sheet and the download have two steps, the move and the change in who pays, in place of each cancellation or purchase that a move replaces.
-- The table's "Move" column counts each move that a selected machine takes part in, once, on the day of the move. A moved seat is never under "Cancel" or "Buy".
+- The table's "Move" column counts each move that a selected machine takes part in, once, on the day of the move. A moved seat is never under "Cancel" or "Buy". In a window under 1,024 pixels wide, "If all renew" and "Recommended" make way for it.
 - The line beside the switch counts the moves to selected machines, and adds up their prices. That includes a seat which moves on its own renewal day, though it's then paid for on the day that the purchase would have been.
 
 ## The code
