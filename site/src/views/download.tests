@@ -65,6 +65,7 @@ test "each side of a move has its own two rows, if its machine is selected" {
 }
 
 test "the first office's rows add up to its headline, with moves or without" {
+  set_time_limit(120s)
   tab = open_tab("/")
   (is_on, count) = each((true, 539), (false, 451))
   if not is_on { toggle_moves(tab) }

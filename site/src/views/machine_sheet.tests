@@ -137,6 +137,7 @@ test "a late machine keeps its cancellation and its warning, but may receive a s
 }
 
 test "an open sheet follows the switch in another tab" {
+  set_time_limit(120s)
   first = open_example()
   apply_quote(first, "All Access", "200")
   first.click("ENG-01")

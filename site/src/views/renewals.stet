@@ -2,7 +2,6 @@
 import fields
 import locale
 import time
-import viewport
 import extra/data_table
 import ../rules/catalog { Product }
 import ../rules/steps { Step }
@@ -46,9 +45,6 @@ pub view Renewals() {
 }
 
 view RenewalTable(rows: List<Row>) {
-  // At these widths the rows aren't cards, and "Move" would push the savings out of view. So the
-  // two bills give way, as they do on a card.
-  live is_crowded = office.moves_seats and 768 < viewport.width < 1024
   live columns = [
     data_table.column("date", "Date"),
     data_table.column("cancel", "Cancel", sortable: false, cell_class: "wrap"),
@@ -58,15 +54,15 @@ view RenewalTable(rows: List<Row>) {
     data_table.column("advised", "Recommended", cell_class: "wide-only"),
     data_table.column("saving", "Saving", cell_class: "card-top"),
     data_table.column("so_far", "Saved so far"),
-  ].filter(column => match column.field {
-    "move" => office.moves_seats
-    "current" | "advised" => not @is_crowded
-    else => true
-  })
-
+  ].filter(column => column.field != "move" or office.moves_seats)
   live table = data_table.table(rows, row => "{row.date}", @columns, default_sort: "date")
 
-  <data_table.Table table={@table} label="Renewals" empty="Nothing is selected, so nothing renews.">
+  <data_table.Table
+    table={@table}
+    class.has-moves={office.moves_seats}
+    label="Renewals"
+    empty="Nothing is selected, so nothing renews."
+  >
     view cell(row, field) {
       match field {
         "date" if row.date == office.today => "Today"

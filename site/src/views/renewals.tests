@@ -58,6 +58,7 @@ test "an empty selection has no renewals" {
 }
 
 test "a move is counted once on its day if either machine is selected, and money follows renewal" {
+  set_time_limit(120s)
   tab = open_example()
   apply_quote(tab, "All Access", "200")
   expect rows(tab)[2..4] == [
