@@ -10,13 +10,14 @@ It's written in Stet, whose pages are experimental. This one has only been tried
 
 ## Using it
 - **Choose a period,** from 30 to 365 days. Each button shows what it would save.
+- **Choose the smallest saving worth a change:** Any, as it is at first, $25, $50 or $100. A machine that would save less a year is left as it is.
 - **Select machines** by dragging across the days since last use, or by clicking applications, departments, kinds of advice or a combination. The slider under the histogram is the same brush for the keyboard. To see who has stopped using Reel, click it and brush from 91 days to Never.
 - **Open a workstation** to see its launches, and what to cancel, buy or move on which day.
 - **Move spare seats** is a switch in "Savings by renewal date". While it's on, as it is at first, a paid seat that one machine no longer needs takes the place of another's purchase. Turn it off if your contracts forbid that.
 - **Try a quote** to see what a vendor's new price would change, and **download the plan** for the selected machines as CSV.
 - **Small example** has seven machines that you can check by hand, and **Invent another** makes a new office.
 
-The browser keeps the office, the period, the quotes and the switch. A reload or another office clears the selection.
+The browser keeps the office, the period, the minimum saving, the quotes and the switch. A reload or another office clears the selection.
 
 ## Its rules, and what's proved
 These are proved of the advice for any one machine, before any seat moves, with any period and prices, in [advice.stet](site/src/rules/advice.stet). Only a machine that's reporting gets a recommendation. They go by the launches that it has reported, which may be up to 14 days behind, and an application is "used" if one of those is within the period.
@@ -74,19 +75,27 @@ A quote's limits are checked at run time, when it's typed and when saved setting
 - A combination names one of its cheapest covers. In a tie, some of its machines may get another at the same price.
 - If two new bundles share an application that lapses before either is otherwise needed, one is bought in time for it and the other waits. Either may be bought first.
 - A quote is in whole dollars, from 1 to 9,999. It may be written as "$1,200.00", whatever the browser's language. The form gives those limits, and so does each refusal, which saves nothing.
-- **A quote reprices both bills,** renewals and purchases alike, so a discount can lower the headline. While any quote is saved and any machine is selected, the summary also says how much less or more the recommended bill is than at list prices. That's for the very machines that are selected, in the same period, each with the advice that it would get at list prices.
+- **A quote reprices both bills,** renewals and purchases alike, so a discount can lower the headline. While any quote is saved and any machine is selected, the summary also says how much less or more the recommended bill is than at list prices. That's for the very machines that are selected, in the same period and with the same minimum, each with the advice that it would get at list prices.
 - "Use list prices" and "Invent another" have no undo.
-- Tabs share the office, the period, the quotes and the switch. Apply saves only the fields that were edited, and the rest follow what another tab saves. If two tabs edit the same quote, the later Apply wins.
+- Tabs share the office, the period, the minimum saving, the quotes and the switch. Apply saves only the fields that were edited, and the rest follow what another tab saves. If two tabs edit the same quote, the later Apply wins.
 - A workstation's sheet closes if a change in another tab takes that machine out of the selection.
 - An invented office's dates count from the day on which the page is opened. Contracts renew on the first of a month.
 - The search under Workstations narrows only that list.
+
+## The smallest saving worth a change
+Any sets no minimum, and is the choice in settings that were saved before there was one. With a minimum:
+- A machine whose change would save less than that a year is **left as it is**. Exactly the minimum is enough for a change. It's the machine's whole saving that counts, with the chosen period and quotes, so a change is made whole or not at all.
+- Its advice is Keep. It renews every seat, even an idle one, saves nothing, and neither gives nor receives a seat. Since it cancels nothing, it has no warning about a late report.
+- Its sheet says what a change would save. There and in Workstations, "Cheapest cover" still names the cheapest, as "What's used together" does. Every other figure follows the advice.
+- **An Unlicensed machine is never left as it is,** however little it saves, since a recommendation has to cover all that's used. It gets its cheapest cover, as it does with Any.
+- A lower price may raise a machine's recommended bill, by less than the minimum, if it makes a change too small to be worth it.
 
 ## How seats move
 With "Move spare seats" off, nothing moves. With it on:
 - A seat that the plan cancels is **spare** from the first day on which the seats that its machine is keeping, with those bought or received by that day, include all of that seat's applications that the machine uses. It stays spare through its renewal day, unless it moves.
 - Only a machine that reported today gives up a seat. A late one's seats never count as spare, so it keeps its cancellations and its warning, and another machine may buy the same product meanwhile. It may receive a seat. An unknown machine does neither.
 - Purchases are taken by date, and then by workstation name. If a seat of that very product is spare on that day, it moves on that day in place of the purchase. Of several, it's the one whose workstation's name comes first. A seat moves once at most, and a bundle moves whole.
-- Moves are worked out for the whole office, with the chosen period and quotes. A selection never changes them, so the other machine may be outside it. A selection's money counts only its own machines' steps.
+- Moves are worked out for the whole office, with the chosen period, minimum and quotes. A selection never changes them, so the other machine may be outside it. A selection's money counts only its own machines' steps.
 - A move costs and saves nothing on its day. On the seat's renewal day the giver stops paying for it and the receiver starts, at its price or quote. So covers, kinds of advice, yearly savings, the summary and "Where the money goes" are the same with the switch on or off.
 - A sheet and the download have two steps, the move and the change in who pays, in place of each cancellation or purchase that a move replaces.
 - The table's "Move" column counts each move that a selected machine takes part in, once, on the day of the move. A moved seat is never under "Cancel" or "Buy". In a window under 1,024 pixels wide, "If all renew" and "Recommended" make way for it.
