@@ -122,28 +122,52 @@ pub data Plan {
   verdict: Verdict,
   used: List<App>,
   cover: List<Product>,
+  cheapest: List<Product>,
   steps: List<Step>,
 }
 
 // Every plan that README.md allows. There's more than one only where it leaves a tie open.
-pub fn allowed_plans(machine: Machine, period: Int, prices: Prices) -> List<Plan> {
+pub fn allowed_plans(
+  machine: Machine,
+  period: Int,
+  prices: Prices,
+  minimum: Int? = none,
+) -> List<Plan> {
   held = machine.seats.map(seat => seat.product)
-  if machine.last_report > 14 {
-    steps = machine.seats.map(seat => Step {
-      action: :renew,
-      product: seat.product,
-      day: seat.renewal,
-      price: price_of(seat.product, prices),
-    })
+  renewals = machine.seats.map(seat => Step {
+    action: :renew,
+    product: seat.product,
+    day: seat.renewal,
+    price: price_of(seat.product, prices),
+  })
 
-    return [Plan { machine, verdict: :unknown, used: [], cover: held, steps }]
+  if machine.last_report > 14 {
+    return [
+      Plan { machine, verdict: :unknown, used: [], cover: held, cheapest: held, steps: renewals },
+    ]
   }
 
   launched = machine.installs.filter(install => install.launches.any(day => day <= period))
   used = App.all.filter(app => launched.any(install => install.app == app))
-  best_covers(used, held, prices)
-    .flat_map(cover => schedules(cover, machine.seats, used, prices)
-      .map(steps => Plan { machine, verdict: verdict_for(steps, held, used), used, cover, steps }))
+  plans = best_covers(used, held, prices)
+    .flat_map(cover => schedules(cover, machine.seats, used, prices).map(steps => Plan {
+      machine,
+      verdict: verdict_for(steps, held, used),
+      used,
+      cover,
+      cheapest: cover,
+      steps,
+    }))
+
+  least = minimum else return plans
+  plans.map(plan => {
+    is_skipped = plan.verdict is :trim | :switch and saving(plan.steps) < least
+    if is_skipped {
+      Plan { ..plan, verdict: :keep, cover: held, steps: renewals }
+    } else {
+      plan
+    }
+  })
 }
 
 fn verdict_for(steps: [Step], held: [Product], used: [App]) -> Verdict {
@@ -167,11 +191,13 @@ pub fn saving(steps: [Step]) -> Int {
 
 // Where several plans are allowed, the moves depend on which is taken, so this follows the rules'
 // choice among them.
-pub fn chosen_plan(machine: Machine, period: Int, prices: Prices) -> Plan {
-  allowed = allowed_plans(machine, period, prices)
+pub fn chosen_plan(machine: Machine, period: Int, prices: Prices, minimum: Int? = none) -> Plan {
+  allowed = allowed_plans(machine, period, prices, minimum: minimum)
   if allowed.size == 1 { return allowed[0] }
-  chosen = in_order(advise(machine, period, prices).steps)
-  allowed.first_where(plan => in_order(plan.steps) == chosen) else panic("that plan isn't allowed")
+  advice = advise(machine, period, prices, minimum: minimum else 0)
+  chosen = (in_order(advice.steps), in_catalog_order(advice.cheapest))
+  allowed.first_where(plan => (in_order(plan.steps), in_catalog_order(plan.cheapest)) == chosen)
+    else panic("that plan isn't allowed")
 }
 
 pub data Transfer { giver: Text, receiver: Text, canceled: Step, bought: Step }
@@ -282,25 +308,36 @@ fn in_order(steps: [Step]) -> List<Step> {
   steps.sorted_by(step => (Int(step.product), step.day, step.action.label()))
 }
 
+fn in_catalog_order(products: [Product]) -> List<Product> { products.sorted_by(it => Int(it)) }
+
+// At close prices every saving is a multiple of 100, so many are exactly such a minimum.
+fn close_minimum(edit rng: random.Rng) -> Int { 100 * rng.between(1, 6) + rng.below(2) }
+
 test "an awkward machine gets a plan that the model allows" (seed: Int) {
   var rng = random.new(seed)
   for _ in 0..25 {
     machine = awkward_machine(edit rng)
     prices = close_prices(edit rng)
-    advice = advise(machine, 90, prices)
-    allowed = allowed_plans(machine, 90, prices)
-      .map(plan => (plan.verdict, plan.used, in_order(plan.steps), plan.warning()))
-    expect allowed.has(
-      (advice.verdict, advice.used, in_order(advice.steps), advice.unreported_days())
-    )
+    check_advice(machine, prices, none)
+    check_advice(machine, prices, close_minimum(edit rng))
   }
 }
 
+fn check_advice(machine: Machine, prices: Prices, minimum: Int?) {
+  advice = advise(machine, 90, prices, minimum: minimum else 0)
+  plan = chosen_plan(machine, 90, prices, minimum: minimum)
+  expect (advice.verdict, advice.used, in_order(advice.steps), advice.unreported_days())
+    == (plan.verdict, plan.used, in_order(plan.steps), plan.warning())
+  expect in_catalog_order(advice.cheapest) == in_catalog_order(plan.cheapest)
+  expect advice.passed_up()
+    == price_of_all(plan.cover, prices) - price_of_all(plan.cheapest, prices)
+}
+
 // Returns the number of moves.
-fn check_moves(machines: [Machine], period: Int, prices: Prices) -> Int {
-  plans = machines.map(machine => chosen_plan(machine, period, prices))
+fn check_moves(machines: [Machine], period: Int, prices: Prices, minimum: Int? = none) -> Int {
+  plans = machines.map(machine => chosen_plan(machine, period, prices, minimum: minimum))
   made = transfers(plans)
-  moved = with_moves(machines.map(machine => advise(machine, period, prices)))
+  moved = with_moves(machines.map(it => advise(it, period, prices, minimum: minimum else 0)))
   expect moved.map(plan => in_order(plan.steps)) == plans.map(it => in_order(it.after(made).steps))
   for plan in moved { expect not has_gap(plan.steps, plan.advice.used) }
 
@@ -316,7 +353,9 @@ test "an office of awkward machines, in any order, makes the model's moves" (see
   })
 
   rng.shuffle(edit machines)
-  _ = check_moves(machines, 90, close_prices(edit rng))
+  prices = close_prices(edit rng)
+  _ = check_moves(machines, 90, prices)
+  _ = check_moves(machines, 90, prices, minimum: close_minimum(edit rng))
 }
 
 test "the first office makes the model's moves" {

@@ -18,14 +18,20 @@ pub table Verdict | label: Str   | meaning: Str {
   unknown         | "Unknown"    | "It has stopped reporting, so its seats are left as they are."
 }
 
+// The smallest yearly saving that's worth a change to one machine. At 0, any saving is.
+pub type MinimumSaving = Int where it >= 0
+
 // Only `advise` can make one of these, so every figure on the page comes through its claims.
 pub type Advice {
   pub readonly machine: Machine,
   pub readonly verdict: Verdict,
-  // This is empty for an unknown machine, whose cover is just the seats that it holds.
+  // This is empty for an unknown machine, whose covers are both just the seats that it holds.
   pub readonly used: List<App>,
   pub readonly cover: List<Product>,
   pub readonly steps: List<Step>,
+  // This is the cover, unless changing to it would save too little.
+  pub readonly cheapest: List<Product>,
+  pub readonly cheapest_cost: Int,
 }
 
 // These three are for a year, in which each seat comes up for renewal once.
@@ -33,13 +39,22 @@ pub fn Advice.current_cost(self) -> Int { @steps.sum(step => step.current_cost()
 pub fn Advice.advised_cost(self) -> Int { @steps.sum(step => step.advised_cost()) }
 pub fn Advice.saving(self) -> Int { @current_cost() - @advised_cost() }
 
+// What a change would have saved a year, if the minimum leaves the machine as it is, and
+// otherwise 0.
+pub fn Advice.passed_up(self) -> Int { @advised_cost() - @cheapest_cost }
+
 // If the steps cancel a seat, this is the number of days in which it may have been used unseen.
 pub fn Advice.unreported_days(self) -> DaysAgo? {
   cancels = @steps.any(step => step.action == :cancel)
   if cancels and @machine.last_report > 0 { @machine.last_report } else { none }
 }
 
-pub fn advise(machine: Machine, period: DaysAgo, prices: Prices) -> Advice {
+pub fn advise(
+  machine: Machine,
+  period: DaysAgo,
+  prices: Prices,
+  minimum: MinimumSaving = 0,
+) -> Advice {
   claim result.machine == machine
   claim result.current_cost() == machine.seats.sum(seat => prices.price(seat.product))
   claim result.advised_cost() == cost(result.cover, prices)
@@ -61,18 +76,21 @@ pub fn advise(machine: Machine, period: DaysAgo, prices: Prices) -> Advice {
     result.saving() == 0 and every step in result.steps { step.action == :renew }
   }
 
-  // The cover includes whatever was launched within the period, and no cover is cheaper.
+  // The cover includes whatever was launched within the period.
   claim is_silent or every app: App { result.used.has(app) == machine.launched(app, period) }
   claim every app in result.used {
     any product in result.cover { includes(product, app) }
   }
 
-  claim is_silent or nothing_is_cheaper(result.cover, result.used, prices)
-  claim is_silent or has_no_spare(result.cover, result.used)
+  // The cover that's named as the cheapest really is, whatever the minimum.
+  claim covers(result.cheapest, result.used)
+    and result.cheapest_cost == cost(result.cheapest, prices)
+  claim is_silent or nothing_is_cheaper(result.cheapest, result.used, prices)
+  claim is_silent or has_no_spare(result.cheapest, result.used)
 
   // Of the covers that tie for cheapest, it's one that needs the least spent on new seats, and a
   // product that's held is never bought again.
-  claim is_silent or no_tie_buys_less(result.cover, result.used, machine.products(), prices)
+  claim is_silent or no_tie_buys_less(result.cheapest, result.used, machine.products(), prices)
   claim every step in result.steps {
     if step.action == :buy {
       every seat in machine.seats { seat.product != step.product }
@@ -100,13 +118,33 @@ pub fn advise(machine: Machine, period: DaysAgo, prices: Prices) -> Advice {
   spec is_fully_licensed = covers(machine.products(), result.used)
   claim if is_fully_licensed { result.saving() >= 0 }
 
-  // The verdict says what the steps do, and a Trim or a Switch always saves something.
+  // It's left as it is just when a change would save something, but less than the minimum. Every
+  // other machine gets the cheapest cover, so with no minimum they all do.
+  spec possible_saving = result.current_cost() - result.cheapest_cost
+  claim if is_fully_licensed and 0 < possible_saving < minimum {
+    result.verdict == :keep
+      and result.cover == machine.products()
+      and result.passed_up() == possible_saving
+  } else {
+    is_permutation(result.cover, result.cheapest) and result.passed_up() == 0
+  }
+
+  // No other way to license the machine would have saved as much as the minimum on its bill.
+  claim is_silent or every other: List<Product> {
+    if covers(other, result.used) {
+      result.advised_cost() - cost(other, prices) < max(minimum, 1)
+    }
+  }
+
+  // The verdict says what the steps do. A Trim or a Switch always saves something, and at least the
+  // minimum.
   spec cancels = has_action(result.steps, :cancel)
   spec buys = has_action(result.steps, :buy)
   claim (result.verdict == :unlicensed) == not is_fully_licensed
-  claim if result.verdict == :keep { not cancels and not buys }
+  claim if result.verdict == :keep { not cancels and not buys and result.saving() == 0 }
   claim if result.verdict == :trim { cancels and not buys and result.saving() > 0 }
   claim if result.verdict == :switch { cancels and buys and result.saving() > 0 }
+  claim if result.verdict is :trim | :switch { result.saving() >= minimum }
 
   // Just the machines that cancel on a late report get a warning, which counts the missing days.
   claim if cancels and 1 <= machine.last_report <= 14 {
@@ -125,27 +163,36 @@ pub fn advise(machine: Machine, period: DaysAgo, prices: Prices) -> Advice {
   used = machine.used_apps(period)
   held = machine.products()
   cheapest = cheapest_cover(used, prices, held: held)
-  verdict = judge(held, cheapest, used, prices)
+  verdict = judge(held, cheapest, used, prices, minimum)
   cover = if verdict == :keep { held } else { cheapest }
-  proof cheapest_has_no_spare(cover, used, prices)
+  proof cheapest_has_no_spare(cheapest, used, prices)
   steps = steps_to(cover, machine.seats, used, prices)
   prove steps.sum(step => step.current_cost()) == cost(held, prices)
   prove if verdict == :trim { not has_action(steps, :buy) } by {
     prove every product in cover { held.count_of(product) >= 1 and cover.count_of(product) <= 1 }
   }
 
-  Advice { machine, verdict, used, cover, steps }
+  Advice { machine, verdict, used, cover, steps, cheapest, cheapest_cost: prices.total(cheapest) }
 }
 
-fn judge(held: [Product], cheapest: [Product], used: [App], prices: Prices) -> Verdict {
+fn judge(
+  held: [Product],
+  cheapest: [Product],
+  used: [App],
+  prices: Prices,
+  minimum: MinimumSaving,
+) -> Verdict {
   claim result != :unknown and (result == :unlicensed) == not covers(held, used)
-  claim result == :unlicensed or (result == :keep) == (cost(held, prices) <= cost(cheapest, prices))
+  claim result == :unlicensed
+    or (result == :keep) == (cost(held, prices) - cost(cheapest, prices) < max(minimum, 1))
   claim if result == :trim or result == :switch {
     (result == :trim) == every product in cheapest { held.has(product) }
   }
 
+  // A missing license has to be bought, however little that saves.
   if not covers(held, used) { return :unlicensed }
-  if prices.total(held) <= prices.total(cheapest) { return :keep }
+  saving = prices.total(held) - prices.total(cheapest)
+  if saving <= 0 or saving < minimum { return :keep }
   if cheapest.all(product => held.has(product)) { :trim } else { :switch }
 }
 
@@ -157,5 +204,14 @@ fn leave_alone(machine: Machine, prices: Prices) -> Advice {
     price: prices.price(seat.product),
   })
 
-  Advice { machine, verdict: :unknown, used: [], cover: machine.products(), steps }
+  held = machine.products()
+  Advice {
+    machine,
+    verdict: :unknown,
+    used: [],
+    cover: held,
+    steps,
+    cheapest: held,
+    cheapest_cost: prices.total(held),
+  }
 }

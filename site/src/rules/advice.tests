@@ -16,8 +16,9 @@ fn outcome(
   machine: Machine,
   period: Int = 90,
   prices: Prices = Prices {},
+  minimum: MinimumSaving = 0,
 ) -> (Verdict, List<Product>, Int) {
-  advice = advise(machine, period, prices)
+  advice = advise(machine, period, prices, minimum: minimum)
   (advice.verdict, advice.cover, advice.saving())
 }
 
@@ -79,8 +80,40 @@ test "a seat that's only part of a cover wins a tie, but not if it costs a dolla
   expect outcome(machine, prices: prices) == (:switch, [:office_suite], 261)
 }
 
+test "exactly the minimum is worth a change, and a dollar less isn't" {
+  machine = machine_with([:quill, :tally], [(:quill, 0), (:tally, 0)])
+  expect outcome(machine, minimum: 20) == (:switch, [:office_suite], 20)
+  expect outcome(machine, minimum: 21) == (:keep, [:quill, :tally], 0)
+  left = advise(machine, 90, Prices {}, minimum: 21)
+  expect (left.cheapest, left.cheapest_cost, left.passed_up()) == ([:office_suite], 180, 20)
+}
+
+test "it's the whole saving that has to reach the minimum, and not each seat's" {
+  expect outcome(machine_with([:quill], []), minimum: 100) == (:keep, [:quill], 0)
+  expect outcome(machine_with([:quill, :podium], []), minimum: 100) == (:trim, [], 170)
+}
+
+test "a machine that's left as it is renews even a second seat, and has no warning" {
+  machine = machine_with([:quill, :quill], [(:quill, 9)], last_report: 9)
+  expect advise(machine, 90, Prices {}).unreported_days() == 9
+  left = advise(machine, 90, Prices {}, minimum: 100)
+  expect left.steps.map(step => step.action) == [:renew, :renew]
+  expect left.passed_up() == 90 and left.unreported_days() is none
+}
+
+test "no minimum leaves a machine without a license, whether getting one costs or saves" {
+  expect outcome(machine_with([], [(:podium, 0)]), minimum: 100) == (:unlicensed, [:podium], -80)
+  expect outcome(machine_with([:quill], [(:podium, 0)]), minimum: 100)
+    == (:unlicensed, [:podium], 10)
+}
+
+test "a silent machine is unknown under a minimum too, and passes nothing up" {
+  advice = advise(machine_with([:quill], [], last_report: 15), 90, Prices {}, minimum: 100)
+  expect (advice.verdict, advice.passed_up()) == (:unknown, 0)
+}
+
 test "the steps are what the verdict says" (machine: Machine, period: u8, prices: Prices) {
-  advice = advise(machine, period, prices)
+  advice = advise(machine, period, prices, minimum: each(0, 100))
   cancels = advice.steps.any(step => step.action == :cancel)
   buys = advice.steps.any(step => step.action == :buy)
   match advice.verdict {
