@@ -11,6 +11,8 @@ pub fn choose_period(tab: BrowserTab, days: Int) {
   tab.click(css("#periods b", text: "{days} days"))
 }
 
+pub fn choose_minimum(tab: BrowserTab, label: Str) { tab.click(css("#minimums b", text: label)) }
+
 pub fn apply_quote(tab: BrowserTab, product: Str, text: Str) {
   tab.click(css("#spending header > button"))
   tab.type("Quote for {product}", text)

@@ -5,7 +5,7 @@ import storage
 import time
 import ../offices/example { example_office }
 import ../offices/invent { invent_office }
-import ../rules/advice { advise }
+import ../rules/advice { MinimumSaving, advise }
 import ../rules/catalog { Price, Prices, Product }
 import ../rules/machine { DaysAgo }
 import ../rules/moves { with_moves, without_moves }
@@ -18,12 +18,20 @@ pub table Period | days: DaysAgo {
   year           | 365
 }
 
+pub table Minimum | label: Str | dollars: MinimumSaving {
+  any_saving | "Any" | 0
+  dollars_25 | "$25" | 25
+  dollars_50 | "$50" | 50
+  dollars_100 | "$100" | 100
+}
+
 data Settings {
   is_example: Bool = false,
   seed: Int = 1,
   period: Period = :quarter,
   prices: Prices = Prices {},
   moves_seats: Bool = true,
+  minimum: Minimum = :any_saving,
 }
 
 Settings is Json
@@ -34,6 +42,7 @@ live settings = storage.slot("settings", Settings {})
 pub live is_example = @settings.value.is_example
 pub live seed = @settings.value.seed
 pub live period = @settings.value.period
+pub live minimum = @settings.value.minimum
 pub live prices = @settings.value.prices
 pub live moves_seats = @settings.value.moves_seats
 
@@ -41,7 +50,7 @@ live machines = if @is_example { example_office(@today) } else { invent_office(@
 
 // Every period is worked out, so that its button can show what it would save.
 pub live advice_by_period =
-  Period.all.map(choice => @machines.map(machine => advise(machine, choice.days, @prices)))
+  Period.all.map(choice => @machines.map(machine => advise(machine, choice.days, @prices, minimum: @minimum.dollars)))
 
 pub live advice = @advice_by_period[Int(@period)]
 
@@ -54,6 +63,7 @@ pub fn date_in(days: Int) -> time.Date {
 }
 
 pub fn choose_period(choice: Period) { @settings.change(it => it.period = choice) }
+pub fn choose_minimum(choice: Minimum) { @settings.change(it => it.minimum = choice) }
 pub fn allow_moves(is_allowed: Bool) { @settings.change(it => it.moves_seats = is_allowed) }
 
 // Only these products change, since another tab may have saved quotes for others. One that has none

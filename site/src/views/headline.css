@@ -22,18 +22,20 @@ dd { margin: 0; font-size: 1.15rem; font-weight: 600 }
 .comparison { min-height: 1lh; margin-top: 0.7rem }
 .comparison p { margin: 0 }
 
-.picker { display: grid; flex: 0 1 29rem; gap: 0.45rem }
+.pickers { display: grid; flex: 0 1 29rem; gap: 0.8rem }
+.picker { display: grid; gap: 0.45rem }
+.picker.inline { grid-template-columns: repeat(auto-fit, minmax(14rem, 1fr)); align-items: center }
 .picker p { margin: 0; font-weight: 600 }
 
-#periods { display: grid; grid-template-columns: repeat(5, 1fr); gap: 3px; padding: 3px; border-radius: 10px; background: #0004 }
-#periods button { display: grid; justify-content: stretch; gap: 0; padding: 0.45rem 0; border-radius: 8px; color: inherit; text-align: center; white-space: nowrap }
-#periods button:hover { background: #fff2 }
-#periods button:focus-visible { outline-color: #ffc861 }
-#periods button[aria-pressed="true"] { background: #f2faf8; color: #0b3433 }
-#periods button[aria-pressed="true"] small { color: inherit }
+.options { display: grid; grid-auto-columns: 1fr; grid-auto-flow: column; gap: 3px; padding: 3px; border-radius: 10px; background: #0004 }
+.options button { display: grid; justify-content: stretch; gap: 0; padding: 0.45rem 0; border-radius: 8px; color: inherit; text-align: center; white-space: nowrap }
+.options button:hover { background: #fff2 }
+.options button:focus-visible { outline-color: #ffc861 }
+.options button[aria-pressed="true"] { background: #f2faf8; color: #0b3433 }
+.options button[aria-pressed="true"] small { color: inherit }
 
 @media (max-width: 40rem) {
   .headline { padding: 1.1rem 0.9rem }
   .comparison { min-height: 2lh }
-  #periods b, #periods small { font-size: 0.72rem }
+  .options b, .options small { font-size: 0.72rem }
 }

@@ -1,7 +1,7 @@
-// The total saving, and the period and quotes that it rests on.
+// The total saving, and the period, minimum and quotes that it rests on.
 import ../rules/list_prices { extra_over_list_prices }
 import ../rules/totals { Bill }
-import ../state/office { Period }
+import ../state/office { Minimum, Period }
 import ../state/selection
 import ./words { dollars }
 
@@ -36,12 +36,15 @@ pub view Headline() {
         </div>
       }
     </div>
-    <PeriodPicker/>
+    <div class="pickers">
+      <PeriodPicker/>
+      <MinimumPicker/>
+    </div>
   </section>
 }
 
 view QuotesWorth() {
-  live extra = extra_over_list_prices(selection.advice, office.period.days)
+  live extra = extra_over_list_prices(selection.advice, office.period.days, office.minimum.dollars)
 
   <p id="quotes-worth">
     "With your quotes, the recommended bill is "
@@ -59,7 +62,7 @@ view QuotesWorth() {
 view PeriodPicker() {
   <div class="picker">
     <p id="period-label">"Keep whatever was launched in the last…"</p>
-    <div id="periods" role="group" aria-labelledby="period-label">
+    <div id="periods" class="options" role="group" aria-labelledby="period-label">
       for period in Period.all {
         selected = selection.filter.select(office.advice_by_period[Int(period)])
         <button
@@ -73,5 +76,22 @@ view PeriodPicker() {
       }
     </div>
     <small>"Under each is its yearly saving. A longer period protects rare use."</small>
+  </div>
+}
+
+view MinimumPicker() {
+  <div class="picker inline">
+    <p id="minimum-label">"Smallest saving worth a change"</p>
+    <div id="minimums" class="options" role="group" aria-labelledby="minimum-label">
+      for minimum in Minimum.all {
+        <button
+          class="plain"
+          aria-pressed={minimum == office.minimum}
+          on.click={office.choose_minimum(minimum)}
+        >
+          <b>{minimum.label}</b>
+        </button>
+      }
+    </div>
   </div>
 }

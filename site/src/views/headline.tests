@@ -64,6 +64,9 @@ test "the comparison is for the machines that are selected, and goes if there ar
 
 test "the charts stay where they are when a brush takes the comparison away" {
   tab = open_example()
+
+  // In a wide window, the choices beside the figures set the height.
+  tab.resize(each(768, 1280), 800)
   apply_quote(tab, "Office Suite", "210")
   height = tab.bounding_box(css(".headline")).height
   tab.type("Start of range", "10")
