@@ -56,7 +56,7 @@ test "a quote that saves exactly the minimum is worth a change, and a dollar mor
   expect headline(tab) == "Stop paying $1,195 a year"
   expect tab.has_text(css("#quotes-worth"), "is $35 less than at list prices.")
   apply_quote(tab, "Office Suite", "176")
-  expect listed(tab, "FIN-01").contains("Keep")
+  expect listed(tab, "FIN-01") == "FIN-01 Fay Lindqvist Finance Keep Quill + Tally Office Suite $0"
   expect headline(tab) == "Stop paying $1,170 a year"
   expect tab.has_text(css("#quotes-worth"), "is $8 less than at list prices.")
 }
@@ -64,7 +64,7 @@ test "a quote that saves exactly the minimum is worth a change, and a dollar mor
 test "a discount raises the bill if it makes a change too small" {
   tab = example_at_60_days("$100")
   apply_quote(tab, "Studio Suite", "570")
-  expect listed(tab, "DES-01").contains("Keep")
+  expect listed(tab, "DES-01") == "DES-01 Chen Wu Design Keep Studio Suite Press Pack $0"
   expect headline(tab) == "Stop paying $1,060 a year"
   expect tab.has_text(css("#quotes-worth"), "is $70 more than at list prices.")
 }

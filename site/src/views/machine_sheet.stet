@@ -46,7 +46,7 @@ pub view MachineSheet(advice: Advice, steps: List<Step>, on.close) {
 
 view Recommendation(advice: Advice) {
   <div class="recommendation {advice.verdict.name}">
-    <p><b>"{advice.verdict.label}: {outcome(advice.saving())}."</b> " {advice.verdict.meaning}"</p>
+    <p><b>"{advice.verdict.label}: {outcome(advice.saving())}."</b> " {reason(advice)}"</p>
     <dl>
       <div>
         <dt>"Holds now"</dt>
@@ -55,11 +55,16 @@ view Recommendation(advice: Advice) {
       if advice.verdict != :unknown {
         <div>
           <dt>"Cheapest cover"</dt>
-          <dd>"{product_names(advice.cover)}, {dollars(advice.advised_cost())}"</dd>
+          <dd>"{product_names(advice.cheapest)}, {dollars(advice.cheapest_cost)}"</dd>
         </div>
       }
     </dl>
   </div>
+}
+
+fn reason(advice: Advice) -> Text {
+  if advice.passed_up() == 0 { return advice.verdict.meaning }
+  "A change would save only {dollars(advice.passed_up())} a year."
 }
 
 view LateReport(days: Int) {

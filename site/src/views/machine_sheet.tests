@@ -1,5 +1,5 @@
 import test_tabs { BrowserTab, css, open_tab, role, wait }
-import ../helpers { apply_quote, choose_period, open_example, toggle_moves }
+import ../helpers { apply_quote, choose, choose_minimum, choose_period, open_example, toggle_moves }
 
 with test_tabs
 
@@ -144,4 +144,66 @@ test "an open sheet follows the switch in another tab" {
   expect first.has_text(css("#steps"), "Move Quill to SAL-02")
   toggle_moves(open_tab("/"))
   expect first.texts(css("#steps li")).last() == "Jun 1, 2027 Cancel Quill $90"
+}
+
+fn recommendation(tab: BrowserTab, name: Str) -> Text {
+  read_sheet(tab, name, ".recommendation p").join("")
+}
+
+const left_as_it_is = "Keep: saves nothing. A change would save only"
+
+test "a machine that's left as it is says what it passes up, and names the cheapest cover" {
+  set_time_limit(120s)
+  tab = open_example()
+  choose_period(tab, 60)
+  choose_minimum(tab, "$25")
+  expect recommendation(tab, "FIN-01") == "{left_as_it_is} $20 a year."
+  expect read_sheet(tab, "FIN-01", "dialog dd") == ["Quill + Tally, $200", "Office Suite, $180"]
+  expect steps_of(tab, "FIN-01") == ["Jun 1, 2027 Renew Quill $0", "Aug 1, 2027 Renew Tally $0"]
+  expect recommendation(tab, "SAL-01") == "Keep: saves nothing. It already has the cheapest cover."
+  expect recommendation(tab, "DES-02").starts_with("Unknown: saves nothing. It has stopped")
+}
+
+test "what a machine passes up follows the quotes" {
+  set_time_limit(120s)
+  tab = open_example()
+  choose_period(tab, 60)
+  choose_minimum(tab, "$25")
+  apply_quote(tab, "Office Suite", "176")
+  expect recommendation(tab, "FIN-01") == "{left_as_it_is} $24 a year."
+
+  apply_quote(tab, "Office Suite", "")
+  apply_quote(tab, "Studio Suite", "570")
+  choose_minimum(tab, "$100")
+  expect recommendation(tab, "DES-01") == "{left_as_it_is} $90 a year."
+}
+
+test "a late machine that's left as it is receives no seat, and has no warning" {
+  set_time_limit(120s)
+  tab = open_tab("/")
+  choose(tab, "Operations")
+  expect warnings(tab, "OPS-11").size == 1
+  choose_minimum(tab, "$50")
+  expect recommendation(tab, "OPS-11") == "{left_as_it_is} $40 a year."
+  expect steps_of(tab, "OPS-11")
+    == ["Jun 1, 2027 Renew Quill $0", "Sep 1, 2027 Renew Planner Pack Tally, Flowline, Gantry $0"]
+  expect warnings(tab, "OPS-11") == []
+}
+
+test "an idle seat is renewed if it's too cheap to be worth trimming" {
+  set_time_limit(120s)
+  tab = open_tab("/")
+  choose(tab, "Operations")
+  choose_minimum(tab, "$50")
+  expect recommendation(tab, "OPS-02").starts_with("Trim: saves $90 a year.")
+  choose_minimum(tab, "$100")
+  expect recommendation(tab, "OPS-02") == "{left_as_it_is} $90 a year."
+  expect steps_of(tab, "OPS-02").has("Jun 1, 2027 Renew Quill $0")
+}
+
+test "an open sheet follows the minimum in another tab" {
+  first = open_example()
+  first.click("FIN-01")
+  choose_minimum(open_tab("/"), "$25")
+  expect first.texts(css(".recommendation p")) == ["{left_as_it_is} $20 a year."]
 }

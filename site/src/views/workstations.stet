@@ -135,7 +135,7 @@ fn row_for(advice: Advice) -> Row {
     cover: if advice.verdict == :unknown {
       "No report for {machine.last_report} days"
     } else {
-      product_names(advice.cover)
+      product_names(advice.cheapest)
     },
     saving: advice.saving(),
   }
