@@ -26,7 +26,7 @@ html { scroll-padding-top: 3.5rem }
 .masthead h1 { margin: 0; font-size: 1.15rem }
 .masthead p { margin: 0; font-size: 0.8rem }
 
-.rules { display: grid; grid-template-columns: repeat(auto-fit, minmax(16rem, 1fr)); gap: 0.8rem 2.5rem; padding: 1.4rem 1.15rem 0; font-size: 0.82rem }
+.rules { display: grid; grid-template-columns: repeat(auto-fit, minmax(12.5rem, 1fr)); gap: 0.8rem 2.5rem; padding: 1.4rem 1.15rem 0; font-size: 0.82rem }
 .rules p { margin: 0; color: var(--muted-foreground) }
 .rules b { display: block; color: var(--foreground) }
 

@@ -64,6 +64,10 @@ view Rules() {
       "One launch within the period keeps an application. Brushing and clicking choose machines, and never change their advice."
     </p>
     <p>
+      <b>"A small saving can be skipped."</b>
+      "If a machine's yearly saving is under your “Smallest saving worth a change”, it renews every seat, though that isn't its cheapest cover. A missing license is never skipped."
+    </p>
+    <p>
       <b>"Silence isn't a saving."</b>
       "A machine with no report for more than {longest_silence} days is unknown, and all its seats are renewed."
     </p>

@@ -3,7 +3,7 @@ import ../rules/advice { Verdict }
 import ../rules/filter { Filter }
 import ../rules/machine { Department }
 import ../rules/totals { Bill }
-import ../state/office
+import ../state/office { Minimum }
 import ../state/selection
 import ./panel { Panel }
 import ./words { dollars }
@@ -49,7 +49,7 @@ view VerdictLegend() {
     for verdict in Verdict.all {
       <button
         class="plain"
-        data-tip={verdict.meaning}
+        data-tip={meaning(verdict, office.minimum)}
         aria-pressed={selection.filter.verdicts.has(verdict)}
         on.click={selection.toggle_verdict(verdict)}
       >
@@ -59,4 +59,9 @@ view VerdictLegend() {
       </button>
     }
   </div>
+}
+
+fn meaning(verdict: Verdict, minimum: Minimum) -> Text {
+  if verdict != :keep or minimum == :any_saving { return verdict.meaning }
+  "It has the cheapest cover, or a change would save less than {minimum.label} a year."
 }

@@ -1,5 +1,5 @@
 import test_tabs { css }
-import ../helpers { choose, headline, open_example, status }
+import ../helpers { choose, choose_minimum, headline, open_example, status }
 
 with test_tabs
 
@@ -45,4 +45,13 @@ test "a selection may be empty, and is cleared by its button or by changing the 
   choose(tab, "Sales")
   tab.click("Full office")
   expect status(tab).starts_with("240 of 240")
+}
+
+test "Keep's tip allows for the minimum, while there is one" {
+  tab = open_example()
+  expect tab.attribute("Keep 1", "data-tip") == "It already has the cheapest cover."
+  choose_minimum(tab, "$25")
+  expect tab.attribute("Keep 2", "data-tip")
+    == "It has the cheapest cover, or a change would save less than $25 a year."
+  expect tab.attribute("Trim 1", "data-tip") == "It has seats that it doesn't need."
 }
