@@ -101,6 +101,18 @@ test "the minimum is Any at first, and is kept after a reload, in other tabs and
   }
 }
 
+test "a quote that was being typed keeps the minimum that another tab chose meanwhile" {
+  first = example_at_60_days("Any")
+  second = open_tab("/")
+  first.click("Try a quote")
+  first.type("Quote for Office Suite", "176")
+  choose_minimum(second, "$25")
+  first.click("Apply")
+  for tab in [first, second] {
+    expect chosen_minimum(tab) == "$25" and tab.has_text(css("#quotes-worth"), "is $8 less")
+  }
+}
+
 test "settings that were saved before there was a minimum have Any, and keep the rest" {
   tab = example_at_60_days("$100")
   earlier = `{"is_example":true,"seed":3,"period":"month","prices":{"quotes":[["gantry",300]]},"moves_seats":false}`

@@ -2,7 +2,9 @@
 import csv
 import test_tabs { BrowserTab, css, open_blank_tab, open_tab, wait }
 import time
-import ./helpers { apply_quote, choose, choose_period, moves_line, status, toggle_moves }
+import ./helpers {
+  apply_quote, choose, choose_minimum, choose_period, moves_line, status, toggle_moves,
+}
 import ./model {
   Plan, Transfer, allowed_plans, chosen_plan, price_of, price_of_all, saving, transfers,
 }
@@ -21,6 +23,7 @@ const band_ends = [0, 3, 7, 14, 30, 60, 90, 120, 180, 270, 365]
 
 type Move =
   | period(Int)
+  | minimum(Int?)
   | quote(Product, Price)
   | list_prices
   | switch
@@ -47,6 +50,7 @@ data Session {
   is_example: Bool = false,
   seed: Int = 1,
   period: Int = 90,
+  minimum: Int? = none,
   prices: Prices = Prices {},
   moves_seats: Bool = true,
   chosen: Chosen = Chosen {},
@@ -55,6 +59,7 @@ data Session {
 fn make_move(tab: BrowserTab, move: Move) {
   match move {
     :period(days) => choose_period(tab, days)
+    :minimum(least) => choose_minimum(tab, least.map(it => money(it)) else "Any")
     :quote(product, price) => apply_quote(tab, product.label, "{price}")
     :list_prices => {
       tab.click(css("#spending header > button"))
@@ -81,6 +86,7 @@ fn Session.follow(edit self, move: Move) {
   if move is :invent | :example | :reload | :clear { @chosen = Chosen {} }
   match move {
     :period(days) => @period = days
+    :minimum(least) => @minimum = least
     :quote(product, price) => @prices.quotes[product] = price
     :list_prices => @prices = Prices {}
     :switch => @moves_seats = not @moves_seats
@@ -128,7 +134,7 @@ fn Chosen.pick(self, plans: [Plan]) -> List<Plan> {
 
 fn Session.plans(self, period: Int) -> List<Plan> {
   machines = if @is_example { example_office(@today) } else { invent_office(@seed, @today) }
-  machines.map(machine => chosen_plan(machine, period, @prices))
+  machines.map(machine => chosen_plan(machine, period, @prices, minimum: @minimum))
 }
 
 fn Session.date(self, day: Int) -> time.Date { @today.plus_days(day) else panic("not a date") }
@@ -231,7 +237,8 @@ fn Session.check_quotes_worth(self, tab: BrowserTab, selected: [Plan]) {
     return
   }
 
-  at_list_prices = selected.map(plan => allowed_plans(plan.machine, @period, Prices {})[0])
+  at_list_prices =
+    selected.map(plan => allowed_plans(plan.machine, @period, Prices {}, minimum: @minimum)[0])
   quoted = paid_except(:cancel, steps_of(selected))
   listed = paid_except(:cancel, steps_of(at_list_prices))
   words = if quoted == listed {
@@ -294,7 +301,7 @@ fn check_workstations(tab: BrowserTab, selected: [Plan]) {
     cover = if plan.verdict == :unknown {
       "No report for {machine.last_report} days"
     } else {
-      names(plan.cover)
+      names(plan.cheapest)
     }
 
     "{machine.name} {machine.owner} {machine.department.label} {plan.verdict.label} "
@@ -305,7 +312,7 @@ fn check_workstations(tab: BrowserTab, selected: [Plan]) {
 }
 
 // Each chart that selects follows every choice but its own.
-fn Chosen.check_usage(self, tab: BrowserTab, plans: [Plan]) {
+fn Chosen.check_usage(self, tab: BrowserTab, plans: [Plan], prices: Prices) {
   reporting = plans.filter(plan => plan.verdict != :unknown)
   installs = Chosen { ..self, bands: none }.pick(reporting).flat_map(plan => @installs(plan))
   expect tab.texts(css(".plot"))
@@ -325,7 +332,7 @@ fn Chosen.check_usage(self, tab: BrowserTab, plans: [Plan]) {
     .sorted_by(group => (-group.size, group[0].used.size))
   expect tab.texts(css("#combinations .count")) == groups.map(group => "{group.size}")
   expect tab.texts(css("#combinations .price"))
-    == groups.map(group => money(paid_except(:cancel, group[0].steps)))
+    == groups.map(group => money(price_of_all(group[0].cheapest, prices)))
 }
 
 fn Chosen.check_departments(self, tab: BrowserTab, plans: [Plan]) {
@@ -353,7 +360,7 @@ fn Session.check(self, tab: BrowserTab) {
   @check_renewals(tab, steps_of(moved), involved)
   @check_spending(tab, steps_of(selected))
   check_workstations(tab, selected)
-  @chosen.check_usage(tab, plans)
+  @chosen.check_usage(tab, plans, @prices)
   @chosen.check_departments(tab, plans)
 }
 
@@ -412,5 +419,13 @@ test "the switch agrees with the model, through changes of selection, quotes and
   play(open_tab("/"), [
     :switch, :department(:engineering), :period(30), :switch, :quote(:flowline, 40), :switch,
     :invent, :reload, :switch,
+  ])
+}
+
+test "each minimum agrees with the model, through changes of selection, quotes and office" {
+  set_time_limit(120s)
+  play(open_tab("/"), [
+    :minimum(25), :quote(:office_suite, 150), :minimum(50), :minimum(100), :verdict(:keep),
+    :department(:operations), :period(30), :invent, :switch, :reload, :minimum(none),
   ])
 }
