@@ -2,7 +2,7 @@
 import ./catalog { App, Prices, Product, includes }
 import ./cover {
   cheapest_cover, cheapest_has_no_spare, cost, covers, has_no_spare, no_tie_buys_less,
-  nothing_is_cheaper,
+  nothing_is_cheaper, tie_is_what_is_held,
 }
 import ./machine { DaysAgo, DaysAhead, Machine }
 import ./steps {
@@ -166,6 +166,12 @@ pub fn advise(
   verdict = judge(held, cheapest, used, prices, minimum)
   cover = if verdict == :keep { held } else { cheapest }
   proof cheapest_has_no_spare(cheapest, used, prices)
+  prove if verdict == :keep and cost(held, prices) <= cost(cheapest, prices) {
+    is_permutation(held, cheapest)
+  } by {
+    tie_is_what_is_held(cheapest, held, used, prices)
+  }
+
   steps = steps_to(cover, machine.seats, used, prices)
   prove steps.sum(step => step.current_cost()) == cost(held, prices)
   prove if verdict == :trim { not has_action(steps, :buy) } by {
@@ -173,6 +179,24 @@ pub fn advise(
   }
 
   Advice { machine, verdict, used, cover, steps, cheapest, cheapest_cost: prices.total(cheapest) }
+}
+
+// A minimum changes the advice only for the machines that it leaves as they are, and what those
+// pass up is just what they would have saved without it.
+pub proof fn minimum_only_skips_changes(
+  machine: Machine,
+  period: DaysAgo,
+  prices: Prices,
+  minimum: MinimumSaving,
+) {
+  spec usual = advise(machine, period, prices)
+  spec advice = advise(machine, period, prices, minimum: minimum)
+  claim advice.cheapest == usual.cheapest
+  claim if usual.verdict is :trim | :switch and usual.saving() < minimum {
+    advice.verdict == :keep and advice.passed_up() == usual.saving()
+  } else {
+    advice == usual
+  }
 }
 
 fn judge(

@@ -54,6 +54,26 @@ pub spec fn no_tie_buys_less(
   }
 }
 
+// If the seats that are held cost no more than the cover that was found, they are that cover.
+pub proof fn tie_is_what_is_held(
+  cover: List<Product>,
+  held: List<Product>,
+  apps: [App],
+  prices: Prices,
+) {
+  require covers(cover, apps) and nothing_is_cheaper(cover, apps, prices)
+  require no_tie_buys_less(cover, apps, held, prices)
+  require covers(held, apps) and cost(held, prices) <= cost(cover, prices)
+  claim is_permutation(held, cover)
+
+  cheapest_has_no_spare(cover, apps, prices)
+  cheapest_has_no_spare(held, apps, prices)
+  prove cost_to_buy(held, held, prices) == 0
+  prove every product in cover { held.has(product) }
+  prove every product in held { cover.has(product) }
+  prove every product: Product { held.count_of(product) == cover.count_of(product) }
+}
+
 // Some product has to include the first application, so this tries each one that does, and covers
 // what's left in the same way. Bundles overlap, so taking the best bargain first wouldn't do.
 pub fn cheapest_cover(apps: [App], prices: Prices, held: [Product] = []) -> List<Product> {

@@ -8,20 +8,34 @@ import ./machine { DaysAgo, Machine }
 // takes the machines and not the filter, which might select others at list prices.
 pub fn extra_over_list_prices(selected: [Advice], period: DaysAgo, minimum: MinimumSaving) -> Int {
   claim result
-    == selected.sum(advice => advice.advised_cost())
-      - selected.sum(advice => advise(advice.machine, period, Prices {}, minimum: minimum).advised_cost())
+    == selected.sum(advice => advice.advised_cost()) - selected.sum(
+      advice => advise(advice.machine, period, Prices {}, minimum: minimum).advised_cost()
+    )
 
   selected.sum(advice => {
-    advice.advised_cost() - advise(advice.machine, period, Prices {}, minimum: minimum).advised_cost()
+    advice.advised_cost()
+      - advise(advice.machine, period, Prices {}, minimum: minimum).advised_cost()
   })
 }
 
-// With no minimum, discounts never make a machine's bill look dearer, and rises never make it look cheaper.
-pub proof fn bill_follows_prices(machine: Machine, period: DaysAgo, low: Prices, high: Prices) {
+// Lower prices raise a machine's bill by less than the minimum, and with no minimum they never do.
+pub proof fn bill_follows_prices(
+  machine: Machine,
+  period: DaysAgo,
+  low: Prices,
+  high: Prices,
+  minimum: MinimumSaving,
+) {
   require every product: Product { low.price(product) <= high.price(product) }
-  claim advise(machine, period, low).advised_cost() <= advise(machine, period, high).advised_cost()
+
+  spec cheap = advise(machine, period, low, minimum: minimum)
+  spec dear = advise(machine, period, high, minimum: minimum)
+  claim if minimum == 0 {
+    cheap.advised_cost() <= dear.advised_cost()
+  } else {
+    cheap.advised_cost() - dear.advised_cost() < minimum
+  }
 
   // The cover for the high prices costs no more at the low ones, so neither does the cheapest.
-  dear = advise(machine, period, high)
   prove cost(dear.cover, low) <= cost(dear.cover, high)
 }

@@ -1,5 +1,5 @@
 // What one machine is to do: its advice's steps, with any seats that it gives or receives.
-import ./advice { Advice, advise }
+import ./advice { Advice, MinimumSaving, advise }
 import ./catalog { App, Prices, Product, includes }
 import ./machine { DaysAgo, DaysAhead, Machine, Seat }
 import ./steps { Step, is_in_force, is_licensed, saved_by, saves_only_at_renewal }
@@ -33,8 +33,14 @@ pub type Plan { pub readonly advice: Advice, pub readonly steps: List<Step> }
   }
 
 // The brief's rules, for any plan that starts from a machine's advice.
-pub proof fn plan_keeps_the_rules(plan: Plan, machine: Machine, period: DaysAgo, prices: Prices) {
-  require plan.advice == advise(machine, period, prices)
+pub proof fn plan_keeps_the_rules(
+  plan: Plan,
+  machine: Machine,
+  period: DaysAgo,
+  prices: Prices,
+  minimum: MinimumSaving,
+) {
+  require plan.advice == advise(machine, period, prices, minimum: minimum)
   claim machine.last_report > 14 or every app: App {
     every day: DaysAhead {
       if machine.launched(app, period) { is_licensed(plan.steps, app, day) }
@@ -42,6 +48,11 @@ pub proof fn plan_keeps_the_rules(plan: Plan, machine: Machine, period: DaysAgo,
   }
 
   claim if machine.last_report > 14 {
+    every step in plan.steps { step.action == :renew }
+  }
+
+  // A machine that's left as it is neither gives nor receives a seat.
+  claim if plan.advice.verdict == :keep {
     every step in plan.steps { step.action == :renew }
   }
 

@@ -19,10 +19,10 @@ pub table Period | days: DaysAgo {
 }
 
 pub table Minimum | label: Str | dollars: MinimumSaving {
-  any_saving | "Any" | 0
-  dollars_25 | "$25" | 25
-  dollars_50 | "$50" | 50
-  dollars_100 | "$100" | 100
+  any_saving      | "Any"      | 0
+  dollars_25      | "$25"      | 25
+  dollars_50      | "$50"      | 50
+  dollars_100     | "$100"     | 100
 }
 
 data Settings {
@@ -49,8 +49,11 @@ pub live moves_seats = @settings.value.moves_seats
 live machines = if @is_example { example_office(@today) } else { invent_office(@seed, @today) }
 
 // Every period is worked out, so that its button can show what it would save.
-pub live advice_by_period =
-  Period.all.map(choice => @machines.map(machine => advise(machine, choice.days, @prices, minimum: @minimum.dollars)))
+pub live advice_by_period = Period.all.map(
+  choice => @machines.map(
+    machine => advise(machine, choice.days, @prices, minimum: @minimum.dollars)
+  )
+)
 
 pub live advice = @advice_by_period[Int(@period)]
 
