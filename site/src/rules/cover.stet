@@ -68,10 +68,10 @@ pub proof fn tie_is_what_is_held(
 
   cheapest_has_no_spare(cover, apps, prices)
   cheapest_has_no_spare(held, apps, prices)
-  prove cost_to_buy(held, held, prices) == 0
+
+  // The tie went to what's held, and a held seat that the cover left out would be spare.
   prove every product in cover { held.has(product) }
   prove every product in held { cover.has(product) }
-  prove every product: Product { held.count_of(product) == cover.count_of(product) }
 }
 
 // Some product has to include the first application, so this tries each one that does, and covers
