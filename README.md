@@ -10,7 +10,7 @@ It's written in Stet, whose pages are experimental. This one has only been tried
 
 ## Using it
 - **Choose a period,** from 30 to 365 days. Each button shows what it would save.
-- **Choose the smallest saving worth a change:** Any, as it is at first, $25, $50 or $100. A machine that would save less a year is left as it is.
+- **Choose the smallest saving worth a change:** Any, as it is at first, $25, $50 or $100. A machine that would save less a year is left as it is, unless it's missing a license.
 - **Select machines** by dragging across the days since last use, or by clicking applications, departments, kinds of advice or a combination. The slider under the histogram is the same brush for the keyboard. To see who has stopped using Reel, click it and brush from 91 days to Never.
 - **Open a workstation** to see its launches, and what to cancel, buy or move on which day.
 - **Move spare seats** is a switch in "Savings by renewal date". While it's on, as it is at first, a paid seat that one machine no longer needs takes the place of another's purchase. Turn it off if your contracts forbid that.
@@ -20,17 +20,19 @@ It's written in Stet, whose pages are experimental. This one has only been tried
 The browser keeps the office, the period, the minimum saving, the quotes and the switch. A reload or another office clears the selection.
 
 ## Its rules, and what's proved
-These are proved of the advice for any one machine, before any seat moves, with any period and prices, in [advice.stet](site/src/rules/advice.stet). Only a machine that's reporting gets a recommendation. They go by the launches that it has reported, which may be up to 14 days behind, and an application is "used" if one of those is within the period.
+These are proved of the advice for any one machine, before any seat moves, with any period, prices and minimum, in [advice.stet](site/src/rules/advice.stet). Only a machine that's reporting gets a recommendation. They go by the launches that it has reported, which may be up to 14 days behind, and an application is "used" if one of those is within the period.
 
-1. **A recommendation covers every application launched within the period,** and no other choice of licenses and bundles covers them for less a year.
+1. **A recommendation covers every application launched within the period.** So does the cover that's named as the cheapest, and no other choice of licenses and bundles covers them for less a year. The two are the same unless rule 10 leaves the machine as it is.
 2. **A machine that has stopped reporting is unknown.** Nothing is canceled or bought for it, and it saves nothing.
 3. **A paid seat saves nothing before it renews.** Each saving falls on the renewal day of a seat of that product which the machine holds.
 4. The steps renew or cancel each seat that the machine holds, once and on its own day, and no other seat. What they renew and buy is exactly the recommended cover, or for an unknown machine what it holds, and each step is at its product's price.
 5. Each application that a reporting machine uses is licensed on every day from today if the steps are followed, even while its seats change over.
 6. No purchase could wait another day. On its day, some application that's used has no other license.
-7. Of the covers that tie for cheapest, the recommendation is one that needs the least spent on new seats. A product that's held is never bought again.
-8. A machine that already has seats for all that it uses is never told to pay more a year, and any other that reports is Unlicensed. Keep changes nothing, Trim only cancels, and Switch cancels and buys. Both of those save money.
+7. Of the covers that tie for cheapest, the one that's named needs the least spent on new seats. A product that's held is never bought again.
+8. A machine that already has seats for all that it uses is never told to pay more a year, and any other that reports is Unlicensed. Keep changes nothing, Trim only cancels, and Switch cancels and buys. Both of those save money, and at least the minimum.
 9. **A cancellation that rests on unreported days has a warning,** with the number of those days, and no other advice has one. That the sheet shows it is only tested.
+10. **Leaving a machine as it is always gives up less than the minimum,** next to any other way of licensing it. It's left just when it would otherwise be a Trim or a Switch that saves less than the minimum. It's then Keep, and the saving that it's said to pass up is exactly that one.
+11. **Every other machine gets the very advice that it gets with Any,** and with Any none is left as it is. That this is the advice from before there was a minimum is only tested.
 
 These are proved of the plan with its moves, for any office, in [plan.stet](site/src/rules/plan.stet) and [moves.stet](site/src/rules/moves.stet). With the switch off, each machine's steps are exactly its advice's.
 - **Every reporting machine has a license on every day for all that it uses.** A seat leaves only when the seats that its machine keeps, or has bought or received by then, can stand in for it.
@@ -38,27 +40,27 @@ These are proved of the plan with its moves, for any office, in [plan.stet](site
 - **With the switch on, nothing is bought while a seat of that product is spare,** even one that moves later. That's among the machines that reported today, since no other gives up a seat.
 - **A move changes no machine's yearly saving,** and neither of its yearly bills. By any day it has saved at least as much as it would have without moves.
 - **A paid seat saves nothing before it renews,** whether it moves or not, and each step is at its product's price.
-- A seat is received only in place of a purchase of that product, on the same day. A late machine keeps its cancellations, and an unknown one only renews.
+- A seat is received only in place of a purchase of that product, on the same day. A late machine keeps its cancellations, and one that's Keep or Unknown only renews.
 
 These are proved of many machines, in [filter.stet](site/src/rules/filter.stet), [totals.stet](site/src/rules/totals.stet) and [list_prices.stet](site/src/rules/list_prices.stet).
 - A selection has exactly the machines that match its departments, advice, applications, brush and combination, each once and with its advice and its moves unchanged.
 - The totals are the sums over those machines, with the same yearly bills whether seats move or not, and each of their steps is under its own date. A date's running total counts exactly the savings up to that date, and the last is the whole saving.
-- The comparison with list prices is between the same machines: their recommended bill, less that of the advice which each would get at list prices. Lower prices never raise a machine's recommended bill.
+- The comparison with list prices is between the same machines: their recommended bill, less that of the advice which each would get at list prices with the same minimum. Lower prices can raise a machine's recommended bill only by less than the minimum, and with Any they never do.
 
 The proofs are about calls that return, so they don't rule out a panic. They count in days from today, and stop where the page passes values to the rules or draws the answers.
 
 These are only tested:
 - **The catalog,** meaning its prices, what each bundle includes and that a quote replaces a list price, all of which the proofs take on trust.
-- **That the page gives the rules** the chosen office, period, quotes and switch, and turns a click or a drag into the right selection.
+- **That the page gives the rules** the chosen office, period, minimum, quotes and switch, and turns a click or a drag into the right selection.
 - **The order by name,** which decides who gets a seat among one day's purchases, and which of several spare seats moves. The proofs also take it on trust that no two workstations share a name.
 - The counts in the charts, the spending on each product, the number of seats to cancel, buy or move on each date, the line beside the switch, and that machines which use the same applications count as one combination.
 - How a typed quote is read, which is tried for all 9,999 prices in ten spellings.
-- That the comparison with list prices is given the selected machines and their period, and when it's shown.
+- That the comparison with list prices is given the selected machines, their period and their minimum, and when it's shown.
 - The invented offices, calendar dates, the download, the saved settings and all that's drawn.
 
 A quote's limits are checked at run time, when it's typed and when saved settings are read. That moves start from advice which has none yet is checked on every call.
 
-[model.tests](site/src/model.tests) has a plain model with its own catalog, which tries every set of bundles and every schedule. It's compared with the rules on all 256 combinations and on thousands of awkward machines, and its moves with theirs on hundreds of awkward offices. Where a tie allows a machine several plans, the model's moves start from the one that the rules chose. [sessions.tests](site/src/sessions.tests) compares it with the page after each change in six fixed sessions, which change the office, period, quotes, switch and selection. They read back every renewal date, the line beside the switch, the downloaded plan, the comparison with list prices, the charts' figures and the first ten workstations. The model takes its machines from the page's own inventor. [two_tabs.tests](site/src/two_tabs.tests) has two tabs change the settings while a dialog is open. Other page tests compare the small example with figures that were worked out by hand.
+[model.tests](site/src/model.tests) has a plain model with its own catalog, which tries every set of bundles and every schedule. It's compared with the rules on all 256 combinations and on thousands of awkward machines, and its moves with theirs on hundreds of awkward offices, each with a minimum and without. Where a tie allows a machine several plans, the model's moves start from the one that the rules chose. [sessions.tests](site/src/sessions.tests) compares it with the page after each change in seven fixed sessions, which change the office, period, minimum, quotes, switch and selection. They read back every renewal date, the line beside the switch, the downloaded plan, the comparison with list prices, the charts' figures and the first ten workstations. The model takes its machines from the page's own inventor. [two_tabs.tests](site/src/two_tabs.tests) has two tabs change the settings while a dialog is open. Other page tests compare the small example with figures that were worked out by hand.
 
 ## Its other rules
 - **The brush and the period are separate.** The period decides what counts as used, and the brush only selects machines. Otherwise a brush over old launches would cancel something that was used yesterday. A selected machine brings its whole saving, and not just that of the chosen application.
@@ -87,7 +89,7 @@ Any sets no minimum, and is the choice in settings that were saved before there 
 - A machine whose change would save less than that a year is **left as it is**. Exactly the minimum is enough for a change. It's the machine's whole saving that counts, with the chosen period and quotes, so a change is made whole or not at all.
 - Its advice is Keep. It renews every seat, even an idle one, saves nothing, and neither gives nor receives a seat. Since it cancels nothing, it has no warning about a late report.
 - Its sheet says what a change would save. There and in Workstations, "Cheapest cover" still names the cheapest, as "What's used together" does. Every other figure follows the advice.
-- **An Unlicensed machine is never left as it is,** however little it saves, since a recommendation has to cover all that's used. It gets its cheapest cover, as it does with Any.
+- **An Unlicensed machine is never left as it is,** however little it saves, since a recommendation has to cover all that's used. It gets its cheapest cover, as it does with Any, even if a part of that change saves little.
 - A lower price may raise a machine's recommended bill, by less than the minimum, if it makes a change too small to be worth it.
 
 ## How seats move
