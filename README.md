@@ -20,32 +20,35 @@ It's written in Stet, whose pages are experimental. This one has only been tried
 The browser keeps the office, the period, the minimum saving, the quotes and the switch. A reload or another office clears the selection.
 
 ## Its rules, and what's proved
-These are proved of the advice for any one machine, before any seat moves, with any period, prices and minimum, in [advice.stet](site/src/rules/advice.stet). Only a machine that's reporting gets a recommendation. They go by the launches that it has reported, which may be up to 14 days behind, and an application is "used" if one of those is within the period.
+A *seat* is one paid license or bundle. A *cover* is a set of seats that includes every application that a machine uses. A machine's *steps* say what to renew, cancel, buy or move, and on which day. An application is *used* if the machine has reported a launch of it within the period. A report may be up to 14 days old, and no rule can see a launch since then.
 
-1. **A recommendation covers every application launched within the period.** So does the cover that's named as the cheapest, and no other choice of licenses and bundles covers them for less a year. The two are the same unless rule 10 leaves the machine as it is.
-2. **A machine that has stopped reporting is unknown.** Nothing is canceled or bought for it, and it saves nothing.
+These are proved of the advice for any one machine, before any seat moves, with any period, prices and minimum, in [advice.stet](site/src/rules/advice.stet). Only a machine that's reporting gets a recommendation.
+
+1. **A recommendation covers every application that's used.** So does the machine's "Cheapest cover", and no other cover has a lower yearly price. That's the one that's recommended, unless rule 10 skips the change.
+2. **A machine with no report for more than 14 days is Unknown.** Nothing is canceled or bought for it, and it saves nothing.
 3. **A paid seat saves nothing before it renews.** Each saving falls on the renewal day of a seat of that product which the machine holds.
 4. The steps renew or cancel each seat that the machine holds, once and on its own day, and no other seat. What they renew and buy is exactly the recommended cover, or for an unknown machine what it holds, and each step is at its product's price.
 5. Each application that a reporting machine uses is licensed on every day from today if the steps are followed, even while its seats change over.
 6. No purchase could wait another day. On its day, some application that's used has no other license.
 7. Of the covers that tie for cheapest, the one that's named needs the least spent on new seats. A product that's held is never bought again.
-8. A machine that already has seats for all that it uses is never told to pay more a year, and any other that reports is Unlicensed. Keep changes nothing, Trim only cancels, and Switch cancels and buys. Both of those save money, and at least the minimum.
-9. **A cancellation that rests on unreported days has a warning,** with the number of those days, and no other advice has one. That the sheet shows it is only tested.
-10. **Leaving a machine as it is always gives up less than the minimum,** next to any other way of licensing it. It's left just when it would otherwise be a Trim or a Switch that saves less than the minimum. It's then Keep, and the saving that it's said to pass up is exactly that one.
-11. **Every other machine gets the very advice that it gets with Any,** and with Any none is left as it is. That this is the advice from before there was a minimum is only tested.
+8. A reporting machine is Unlicensed if it uses an application that it has no seat for, and no other machine is told to pay more a year. Keep changes nothing, Trim only cancels, and Switch cancels and buys. A Trim or a Switch always saves money, and at least the minimum.
+9. **A cancellation that rests on unreported days has a warning,** with the number of those days, and no other advice has one. It appears in the machine's sheet alone, and drawing it is only tested.
+10. **Skipping a change always gives up less than the minimum for that machine.** A Trim or a Switch is skipped if it would save less than the minimum, and nothing else is, so an Unlicensed machine always gets its cheapest cover. A skipped machine is Keep, and what it's said to pass up is exactly what the change would have saved.
+11. **Every machine that isn't skipped gets the same advice as with Any,** which skips none. That Any gives the same advice as the page did before it had a minimum is only tested.
 
-These are proved of the plan with its moves, for any office, in [plan.stet](site/src/rules/plan.stet) and [moves.stet](site/src/rules/moves.stet). With the switch off, each machine's steps are exactly its advice's.
+These are proved of the plan with its moves, for any office, in [plan.stet](site/src/rules/plan.stet) and [moves.stet](site/src/rules/moves.stet). With "Move spare seats" off, each machine's steps are exactly its advice's. With it on, **these rules hold only if the whole office's plan is followed.** A selection's download may move a seat from a machine outside it, and leaves out the purchase that lets that machine spare it.
 - **Every reporting machine has a license on every day for all that it uses.** A seat leaves only when the seats that its machine keeps, or has bought or received by then, can stand in for it.
 - **No seat is on two machines at once, or is canceled once it has moved.** Each seat that leaves arrives once, on that day, at the workstation that's named. On every day, the office's machines have exactly as many seats of each product as are paid for. Each seat that a machine holds is renewed, canceled or no longer paid for by it, once and on its renewal day.
-- **With the switch on, nothing is bought while a seat of that product is spare,** even one that moves later. That's among the machines that reported today, since no other gives up a seat.
-- **A move changes no machine's yearly saving,** and neither of its yearly bills. By any day it has saved at least as much as it would have without moves.
+- **With moves on, nothing is bought while a seat of that product is spare,** even one that moves later. Only a machine that reported today has spare seats.
+- **A move changes no machine's yearly saving,** and neither of its yearly bills. By any day, each machine has saved at least as much as it would have without moves.
 - **A paid seat saves nothing before it renews,** whether it moves or not, and each step is at its product's price.
-- A seat is received only in place of a purchase of that product, on the same day. A late machine keeps its cancellations, and one that's Keep or Unknown only renews.
+- A seat is received only in place of a purchase of that product, on the same day. A machine that didn't report today keeps its cancellations, and one that's Keep or Unknown only renews.
 
 These are proved of many machines, in [filter.stet](site/src/rules/filter.stet), [totals.stet](site/src/rules/totals.stet) and [list_prices.stet](site/src/rules/list_prices.stet).
 - A selection has exactly the machines that match its departments, advice, applications, brush and combination, each once and with its advice and its moves unchanged.
 - The totals are the sums over those machines, with the same yearly bills whether seats move or not, and each of their steps is under its own date. A date's running total counts exactly the savings up to that date, and the last is the whole saving.
-- The comparison with list prices is between the same machines: their recommended bill, less that of the advice which each would get at list prices with the same minimum. Lower prices can raise a machine's recommended bill only by less than the minimum, and with Any they never do.
+- The comparison with list prices is the recommended bill, less what the same machines' would be at list prices, with the same minimum.
+- With Any, lower prices never raise a machine's recommended bill. With a minimum they can, but by less than the minimum for each machine.
 
 The proofs are about calls that return, so they don't rule out a panic. They count in days from today, and stop where the page passes values to the rules or draws the answers.
 
