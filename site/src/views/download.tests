@@ -1,5 +1,5 @@
 import csv
-import test_tabs { open_tab }
+import test_tabs { BrowserTab, open_tab }
 import ../helpers { apply_quote, choose, choose_period, open_example, toggle_moves }
 
 with test_tabs
@@ -82,4 +82,40 @@ test "a department's rows name the machines outside it that its seats move to an
   today = csv.rows(tab.downloads()[0].text(), ',').filter(cells => cells[0] == "2027-03-01")
   expect today.map(cells => cells[1..4].join(","))
     == ["Move from PPL-10,Flowline,FIN-24", "Move to ENG-33,Flowline,FIN-22"]
+}
+
+fn downloaded_rows(tab: BrowserTab) -> List<List<Text>> {
+  tab.click("Download the plan")
+  rows = csv.rows(tab.downloads()[0].text(), ',')
+  expect rows[0].last() == "Only after" and rows.all(cells => cells.size == 9)
+  rows[1..]
+}
+
+// What's under "Only after" in each row that has this action, product and workstation.
+fn only_after(rows: [List<Text>], step: Str) -> List<Text> {
+  rows.filter(cells => cells[1..4].join(",") == step).map(cells => cells[8])
+}
+
+test "a department's move names what a giver outside it has to have first" {
+  tab = open_tab("/")
+  choose(tab, "Marketing")
+  rows = downloaded_rows(tab)
+  expect (rows.size, rows.count(cells => cells[8] != "")) == (109, 5)
+  expect only_after(rows, "Move from DES-19,Lumen,MKT-03") == ["DES-19 has Press Pack"]
+
+  // DES-19 doesn't use Reel.
+  expect only_after(rows, "Move from DES-19,Reel,MKT-28") == [""]
+}
+
+test "both rows of a move name a seat that the giver receives" {
+  rows = downloaded_rows(open_tab("/"))
+  expect (rows.size, rows.count(cells => cells[8] != "")) == (539, 14)
+  expect only_after(rows, "Move to DES-08,Quill,DES-12") == ["DES-12 has Office Suite"]
+  expect only_after(rows, "Move from DES-12,Quill,DES-08") == ["DES-12 has Office Suite"]
+}
+
+test "with moves off, the last column is there and is empty" {
+  tab = open_tab("/")
+  toggle_moves(tab)
+  expect downloaded_rows(tab).map(cells => cells[8]) == List<Text>.filled(451, "")
 }

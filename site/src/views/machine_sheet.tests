@@ -127,6 +127,17 @@ test "an unlicensed machine receives a bundle, and passes on the seat that this 
   ]
 }
 
+test "both machines' sheets say what a move has to wait for" {
+  set_time_limit(120s)
+  tab = open_tab("/")
+  condition = "Only after DES-19 has Press Pack."
+  expect steps_of(tab, "DES-19").has("May 1, 2027 Move Lumen to MKT-03 {condition} $0")
+
+  choose(tab, "Marketing")
+  expect steps_of(tab, "MKT-03").has("May 1, 2027 Move Lumen from DES-19 {condition} $0")
+  expect steps_of(tab, "MKT-28").has("May 1, 2027 Move Reel from DES-19 $0")
+}
+
 test "a late machine keeps its cancellation and its warning, but may receive a seat" {
   set_time_limit(120s)
   tab = open_tab("/")
