@@ -200,7 +200,13 @@ pub fn chosen_plan(machine: Machine, period: Int, prices: Prices, minimum: Int? 
     else panic("that plan isn't allowed")
 }
 
-pub data Transfer { giver: Text, receiver: Text, canceled: Step, bought: Step }
+pub data Transfer {
+  giver: Text,
+  receiver: Text,
+  canceled: Step,
+  bought: Step,
+  only_after: List<Product>,
+}
 
 fn Plan.spare_from(self, canceled: Step) -> Int {
   needed = apps_in(canceled.product).filter(app => @used.has(app))
@@ -212,13 +218,22 @@ fn Plan.spare_from(self, canceled: Step) -> Int {
   canceled.day + 1
 }
 
+// A seat that's received takes the place of a purchase on the same day, so the purchases are all
+// that there is to look at.
+fn Plan.needed_first(self, moved: Product, day: Int) -> List<Product> {
+  renewed = @steps.filter(it => it.action == :renew).flat_map(it => apps_in(it.product))
+  at_risk = apps_in(moved).filter(app => @used.has(app) and not renewed.has(app))
+  acquired = @steps.filter(it => it.action == :buy and it.day <= day).map(it => it.product)
+  Product.all.filter(it => acquired.has(it) and apps_in(it).any(app => at_risk.has(app)))
+}
+
 // Goes through the calendar with a shelf of spare seats.
 pub fn transfers(plans: [Plan]) -> List<Transfer> {
   by_name = plans.sorted_by(plan => plan.machine.name[..])
-  var shelf = List<(Text, Step, Int)>()
+  var shelf = List<(Plan, Step, Int)>()
   for plan in by_name.filter(it => it.machine.last_report == 0) {
     for step in plan.steps.filter(it => it.action == :cancel) {
-      shelf.push((plan.machine.name, step, plan.spare_from(step)))
+      shelf.push((plan, step, plan.spare_from(step)))
     }
   }
 
@@ -230,7 +245,13 @@ pub fn transfers(plans: [Plan]) -> List<Transfer> {
         at = shelf.find_where(((_, it, from)) => it.product == bought.product and from <= day)
           else continue
         (giver, canceled, _) = shelf.remove(at)
-        made.push(Transfer { giver, receiver: plan.machine.name, canceled, bought })
+        made.push(Transfer {
+          giver: giver.machine.name,
+          receiver: plan.machine.name,
+          canceled,
+          bought,
+          only_after: giver.needed_first(bought.product, day),
+        })
       }
     }
   }
@@ -241,16 +262,16 @@ pub fn transfers(plans: [Plan]) -> List<Transfer> {
 pub fn Plan.after(self, made: [Transfer]) -> Plan {
   var steps = @steps
   for transfer in made {
-    Transfer { giver, receiver, canceled, bought } = transfer
+    Transfer { giver, receiver, canceled, bought, only_after } = transfer
     if giver == @machine.name {
       steps.remove(steps.find(canceled) else panic("the seat has gone"))
-      steps.push(Step { ..canceled, action: :move_to(receiver), day: bought.day })
+      steps.push(Step { ..canceled, action: :move_to(receiver), day: bought.day, only_after })
       steps.push(Step { ..canceled, action: :stop_paying })
     }
 
     if receiver == @machine.name {
       steps.remove(steps.find(bought) else panic("the purchase has gone"))
-      steps.push(Step { ..bought, action: :move_from(giver) })
+      steps.push(Step { ..bought, action: :move_from(giver), only_after })
       steps.push(Step { ..canceled, action: :start_paying })
     }
   }

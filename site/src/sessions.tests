@@ -158,7 +158,9 @@ fn Session.csv_rows(self, plan: Plan) -> List<Text> {
     .filter(step => step.action != :renew)
     .map(step => {
       change = "{@date(step.day)},{action_name(step.action)},{step.product.label}"
-      "{change},{whose},{saving([step])},{reported}"
+      giver = if step.action is :move_from(name) { name } else { plan.machine.name }
+      condition = if step.only_after.is_empty() { "" } else { "{giver} has {names(step.only_after)}" }
+      "{change},{whose},{saving([step])},{reported},{condition}"
     })
     .sorted()
 }

@@ -31,6 +31,12 @@ pub type Plan { pub readonly advice: Advice, pub readonly steps: List<Step> }
       can_do_without(@steps, @advice.used, step.product, step.day)
     }
   }
+  // A move is safe by itself, even for someone who sees none of its giver's other steps.
+  claim every step in @steps {
+    if step.action is :move_to(_) and not @advice.steps.has(step) {
+      names_enough(step, @advice.steps, @advice.used)
+    }
+  }
 
 // The brief's rules, for any plan that starts from a machine's advice.
 pub proof fn plan_keeps_the_rules(
@@ -96,6 +102,19 @@ spec fn is_kept(steps: [Step], app: App, day: Int) -> Bool {
 
 pub spec fn can_do_without(steps: [Step], used: [App], product: Product, day: Int) -> Bool {
   every app in used { not includes(product, app) or is_kept(steps, app, day) }
+}
+
+spec fn is_renewed(steps: [Step], app: App) -> Bool {
+  any step in steps { step.action == :renew and includes(step.product, app) }
+}
+
+// Whatever the giver uses in the seat that leaves is in one that it renews, or that the move names.
+spec fn names_enough(move: Step, steps: [Step], used: [App]) -> Bool {
+  every app in used {
+    not includes(move.product, app)
+      or is_renewed(steps, app)
+      or any product in move.only_after { includes(product, app) }
+  }
 }
 
 // A seat that's going to move is still spare on the days before it does.

@@ -26,7 +26,14 @@ pub fn Action.label(self) -> Text {
   }
 }
 
-pub data Step { action: Action, product: Product, day: DaysAhead, price: Price }
+pub data Step {
+  action: Action,
+  product: Product,
+  day: DaysAhead,
+  price: Price,
+  // On both sides of a move, the new seats that the giver has to have before it can spare this one.
+  only_after: List<Product> = [],
+}
 
 // What's paid on the step's day if every seat is simply renewed.
 pub fn Step.current_cost(self) -> Int {
