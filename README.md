@@ -36,8 +36,9 @@ These are proved of the advice for any one machine, before any seat moves, with 
 10. **Skipping a change always gives up less than the minimum for that machine.** A Trim or a Switch is skipped if it would save less than the minimum, and nothing else is, so an Unlicensed machine always gets its cheapest cover. A skipped machine is Keep, and what it's said to pass up is exactly what the change would have saved.
 11. **Every machine that isn't skipped gets the same advice as with Any,** which skips none. That Any gives the same advice as the page did before it had a minimum is only tested.
 
-These are proved of the plan with its moves, for any office, in [plan.stet](site/src/rules/plan.stet) and [moves.stet](site/src/rules/moves.stet). With "Move spare seats" off, each machine's steps are exactly its advice's. With it on, **these rules hold only if the whole office's plan is followed.** A selection's download may move a seat from a machine outside it, and leaves out the purchase that lets that machine spare it.
+These are proved of the plan with its moves, for any office, in [plan.stet](site/src/rules/plan.stet) and [moves.stet](site/src/rules/moves.stet). With "Move spare seats" off, each machine's steps are exactly its advice's. With it on, **these rules hold if the whole office's plan is followed.** A selection's download may move a seat from a machine outside it, and has none of that machine's rows, so the second rule is for whoever follows only a part.
 - **Every reporting machine has a license on every day for all that it uses.** A seat leaves only when the seats that its machine keeps, or has bought or received by then, can stand in for it.
+- **No move takes away an application that its giver uses, if the giver has the seats that it renews and those under "Only after".** Both sides of a move name the same seats there. They're exactly the giver's purchases and received seats, up to that day, that include such an application which no renewed seat does. Writing them in the sheets and the download is only tested.
 - **No seat is on two machines at once, or is canceled once it has moved.** Each seat that leaves arrives once, on that day, at the workstation that's named. On every day, the office's machines have exactly as many seats of each product as are paid for. Each seat that a machine holds is renewed, canceled or no longer paid for by it, once and on its renewal day.
 - **With moves on, nothing is bought while a seat of that product is spare,** even one that moves later. Only a machine that reported today has spare seats.
 - **A move changes no machine's yearly saving,** and neither of its yearly bills. By any day, each machine has saved at least as much as it would have without moves.
@@ -72,7 +73,7 @@ A quote's limits are checked at run time, when it's typed and when saved setting
 - A kind of advice or a combination picks different machines in each period, so while one is selected, the periods' buttons may not compare the same machines.
 - A launch exactly 90 days ago is within 90 days. "Never" means not in the year that's logged.
 - A machine has stopped reporting after more than 14 days of silence. Its seats count in both bills. It matches no brush or combination, since its use isn't known.
-- **A late report doesn't change the advice.** If a machine last reported 1 to 14 days ago and its steps cancel a seat, its sheet says beside them how many days haven't been reported, and to check before canceling. No other sheet has that warning. Every row of the downloaded plan ends with the date of its machine's last report.
+- **A late report doesn't change the advice.** If a machine last reported 1 to 14 days ago and its steps cancel a seat, its sheet says beside them how many days haven't been reported, and to check before canceling. No other sheet has that warning. Every row of the downloaded plan has the date of its machine's last report.
 - Seats are yearly, are on one machine at a time and have no refunds. A new one is paid for in full when it's first needed, so a bundle can overlap a seat that's still running, and one date can cost more.
 - A saving is the difference between the next twelve months' bills. Months that are already paid for don't count for or against a switch.
 - An application that's used without a seat gets one today, however long ago in the period it was launched. That counts against the savings.
@@ -103,6 +104,7 @@ With "Move spare seats" off, nothing moves. With it on:
 - Moves are worked out for the whole office, with the chosen period, minimum and quotes. A selection never changes them, so the other machine may be outside it. A selection's money counts only its own machines' steps.
 - A move costs and saves nothing on its day. On the seat's renewal day the giver stops paying for it and the receiver starts, at its price or quote. So covers, kinds of advice, yearly savings, the summary and "Where the money goes" are the same with the switch on or off.
 - A sheet and the download have two steps, the move and the change in who pays, in place of each cancellation or purchase that a move replaces.
+- **A move says what it has to wait for.** Take the moved seat's applications that the giver uses and that no seat it renews includes. If there are any, the move names every seat that the giver buys or receives by that day which includes one, with " + " between several. Both machines' sheets say "Only after DES-19 has Press Pack." Both rows of the move have "DES-19 has Press Pack" in the download's last column, "Only after", which is empty on all other rows.
 - The table's "Move" column counts each move that a selected machine takes part in, once, on the day of the move. A moved seat is never under "Cancel" or "Buy". In a window under 1,024 pixels wide, "If all renew" and "Recommended" make way for it.
 - The line beside the switch counts the moves to selected machines, and adds up their prices. That includes a seat which moves on its own renewal day, though it's then paid for on the day that the purchase would have been.
 

@@ -159,7 +159,12 @@ fn Session.csv_rows(self, plan: Plan) -> List<Text> {
     .map(step => {
       change = "{@date(step.day)},{action_name(step.action)},{step.product.label}"
       giver = if step.action is :move_from(name) { name } else { plan.machine.name }
-      condition = if step.only_after.is_empty() { "" } else { "{giver} has {names(step.only_after)}" }
+      condition = if step.only_after.is_empty() {
+        ""
+      } else {
+        "{giver} has {names(step.only_after)}"
+      }
+
       "{change},{whose},{saving([step])},{reported},{condition}"
     })
     .sorted()

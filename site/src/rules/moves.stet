@@ -27,7 +27,7 @@ pub fn with_moves(fleet: [Advice]) -> List<Plan> {
   }
 
   // Each seat that's given arrives once, at the workstation that's named, on the day that it
-  // leaves.
+  // leaves. Both sides name the same seats for it to wait for.
   claim moves_match(result)
 
   // On each day, the machines have just as many seats of each product as are paid for. So none is
@@ -154,7 +154,8 @@ fn make_move(edit plans: List<Plan>, seat: Place, purchase: Place) {
   }
 
   prove if have_moved_by(before, moved_on) { have_moved_by(between, moved_on) }
-  plans[purchase.plan].receive(purchase.step, giver, renewal)
+  only_after = plans[seat.plan].steps[seat.step].only_after
+  plans[purchase.plan].receive(purchase.step, giver, renewal, only_after)
   proof totals_follow(between, purchase.plan, plans[purchase.plan])
 }
 

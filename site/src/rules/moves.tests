@@ -69,6 +69,26 @@ test "a seat that's received makes another spare on the same day, whichever name
   expect givers([suite, upgrading, machine(each("A", "Z"), [], [:quill])]) == "- S M"
 }
 
+// What each move has to wait for, on the giver's side and then on the receiver's.
+fn conditions(giver: Machine, receiver: Machine) -> List<List<Product>> {
+  with_moves([giver, receiver].map(it => advise(it, 90, Prices {})))
+    .flat_map(plan => plan.steps.filter(step => step.action is :move_to(_) | :move_from(_)))
+    .map(step => step.only_after)
+}
+
+test "a move waits for each new seat that replaces it, and for no other" {
+  giver = machine("A", [(:office_suite, 30)], [:quill, :podium, :reel])
+  expect conditions(giver, machine("B", [(:all_access, 30)], [:quill, :tally]))
+    == [[:quill, :podium], [:quill, :podium]]
+}
+
+test "a move doesn't wait for a new seat if one that's renewed would do" {
+  // It renews Office Suite and buys Press Pack today, and both include Quill.
+  used: List<App> = [:quill, :tally, :podium, :lumen, :stencil]
+  giver = machine("A", [(:office_suite, 30), (:quill, 90)], used)
+  expect conditions(giver, machine("B", [], [:quill])) == [[], []]
+}
+
 test "purchases are served by date and then by name, and a seat moves only once" {
   expect givers([idle_reel("S", 90), needs_reel("A", 20), needs_reel("B", 10)]) == "- - S"
   expect givers([idle_reel("S", 90), needs_reel("B", 10), needs_reel("A", 10)]) == "- - S"

@@ -34,7 +34,16 @@ pub type Plan { pub readonly advice: Advice, pub readonly steps: List<Step> }
   // A move is safe by itself, even for someone who sees none of its giver's other steps.
   claim every step in @steps {
     if step.action is :move_to(_) and not @advice.steps.has(step) {
-      names_enough(step, @advice.steps, @advice.used)
+      names_enough(step, @steps, @advice.used)
+    }
+  }
+  // It names just the new seats that stand in for the one that leaves.
+  claim every step in @steps {
+    if step.action is :move_to(_) and not @advice.steps.has(step) {
+      every product: Product {
+        step.only_after.has(product)
+          == replaces(product, step.product, step.day, @steps, @advice.used)
+      }
     }
   }
 
@@ -117,6 +126,17 @@ spec fn names_enough(move: Step, steps: [Step], used: [App]) -> Bool {
   }
 }
 
+// Whether the new seat is bought or received by that day, and includes an application of the moved
+// one that's used and that no renewed seat includes.
+spec fn replaces(new: Product, moved: Product, day: Int, steps: [Step], used: [App]) -> Bool {
+  (any step in steps {
+    step.product == new and step.action is :buy | :move_from(_) and step.day <= day
+  })
+    and any app in used {
+      includes(moved, app) and includes(new, app) and not is_renewed(steps, app)
+    }
+}
+
 // A seat that's going to move is still spare on the days before it does.
 spec fn is_on_offer(step: Step, day: Int) -> Bool {
   (step.action == :cancel and day <= step.day) or (step.action is :move_to(_) and day < step.day)
@@ -154,21 +174,27 @@ pub spec fn Plan.paid_for(self, product: Product, day: Int) -> Int {
   @steps.count(step => step.product == product and is_paid_for(step, day))
 }
 
-pub data Move { giver: Text, receiver: Text, product: Product, day: DaysAhead }
+pub data Move {
+  giver: Text,
+  receiver: Text,
+  product: Product,
+  day: DaysAhead,
+  only_after: List<Product>,
+}
+
+spec fn Move.is_like(self, step: Step) -> Bool {
+  step.product == @product and step.day == @day and step.only_after == @only_after
+}
 
 // These count the plan's steps on each side of such a move.
 pub spec fn Plan.gives(self, move: Move) -> Int {
   if @advice.machine.name != move.giver { return 0 }
-  @steps.count(
-    it => it.action == :move_to(move.receiver) and it.product == move.product and it.day == move.day
-  )
+  @steps.count(it => it.action == :move_to(move.receiver) and move.is_like(it))
 }
 
 pub spec fn Plan.receives(self, move: Move) -> Int {
   if @advice.machine.name != move.receiver { return 0 }
-  @steps.count(
-    it => it.action == :move_from(move.giver) and it.product == move.product and it.day == move.day
-  )
+  @steps.count(it => it.action == :move_from(move.giver) and move.is_like(it))
 }
 
 pub fn Plan.new(advice: Advice) -> Plan { Plan { advice, steps: advice.steps } }
@@ -199,6 +225,25 @@ fn Plan.keeps(self, app: App, day: DaysAhead) -> Bool {
   )
 }
 
+// The seats that the machine buys or receives by that day, and relies on once the product has left.
+fn Plan.replacements(self, product: Product, day: DaysAhead) -> List<Product> {
+  claim every new: Product {
+    result.has(new) == replaces(new, product, day, @steps, @advice.used)
+  }
+
+  at_risk = @advice.used.filter(
+    app => includes(product, app)
+      and not @steps.any(step => step.action == :renew and includes(step.product, app))
+  )
+
+  Product.all.filter(
+    new => at_risk.any(app => includes(new, app))
+      and @steps.any(
+        it => it.product == new and it.action is :buy | :move_from(_) and it.day <= day
+      )
+  )
+}
+
 // These two leave every step at its position, and put a move before the payment that follows it.
 pub fn Plan.give(edit self, at: Int, receiver: Str, day: DaysAhead) {
   proved require @may_give(at, day)
@@ -212,6 +257,7 @@ pub fn Plan.give(edit self, at: Int, receiver: Str, day: DaysAhead) {
       and move.receiver == receiver
       and move.product == given.product
       and move.day == day
+      and move.only_after == @steps[at].only_after
     @gives(move) == (old self).gives(move) + one_if(is_this)
       and @receives(move) == (old self).receives(move)
   }
@@ -227,11 +273,12 @@ pub fn Plan.give(edit self, at: Int, receiver: Str, day: DaysAhead) {
   claim has_no_new_spare(old self, self)
 
   canceled = @steps[at]
-  @steps[at] = Step { ..canceled, action: :move_to(receiver), day }
+  only_after = @replacements(canceled.product, day)
+  @steps[at] = Step { ..canceled, action: :move_to(receiver), day, only_after }
   @steps.push(Step { ..canceled, action: :stop_paying })
 }
 
-pub fn Plan.receive(edit self, at: Int, giver: Str, renewal: DaysAhead) {
+pub fn Plan.receive(edit self, at: Int, giver: Str, renewal: DaysAhead, only_after: List<Product>) {
   proved require 0 <= at < @steps.size and @steps[at].action == :buy and @steps[at].day <= renewal
   spec wanted = (old @steps)[at]
   claim @advice == old @advice and @steps.size == (old @steps).size + 1
@@ -242,6 +289,7 @@ pub fn Plan.receive(edit self, at: Int, giver: Str, renewal: DaysAhead) {
       and move.receiver == @advice.machine.name
       and move.product == wanted.product
       and move.day == wanted.day
+      and move.only_after == only_after
     @receives(move) == (old self).receives(move) + one_if(is_this)
       and @gives(move) == (old self).gives(move)
   }
@@ -256,8 +304,8 @@ pub fn Plan.receive(edit self, at: Int, giver: Str, renewal: DaysAhead) {
 
   claim has_no_new_spare(old self, self)
 
-  bought = @steps[at]
-  @steps[at] = Step { ..bought, action: :move_from(giver) }
+  bought = copy @steps[at]
+  @steps[at] = Step { ..bought, action: :move_from(giver), only_after }
   @steps.push(Step { ..bought, action: :start_paying, day: renewal })
 }
 

@@ -5,9 +5,11 @@ import icons { Icon }
 import ../rules/plan { Plan }
 import ../state/office
 import ../state/selection
+import ./words { move_condition }
 
 const headings: List<Text> = [
   "Date", "Action", "Product", "Workstation", "Owner", "Department", "Saving (USD)", "Last report",
+  "Only after",
 ]
 
 pub view DownloadButton() {
@@ -47,6 +49,7 @@ fn rows_for(plan: Plan) -> List<List<Text>> {
       machine.department.label,
       "{step.saving()}",
       "{office.date_in(-machine.last_report)}",
+      move_condition(step, machine.name) else "",
     ])
   }
 

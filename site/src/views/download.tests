@@ -11,29 +11,29 @@ test "the plan has the selected machines' changes, in date order" {
   tab.click("Download the plan")
   rows = csv.rows(tab.downloads()[0].text(), ',')
   expect rows.map(cells => cells.join(",")) == [
-    "Date,Action,Product,Workstation,Owner,Department,Saving (USD),Last report",
-    "2027-06-01,Buy,Office Suite,FIN-01,Fay Lindqvist,Finance,-180,2027-03-01",
-    "2027-06-01,Cancel,Quill,FIN-01,Fay Lindqvist,Finance,90,2027-03-01",
-    "2027-07-01,Buy,Press Pack,DES-01,Chen Wu,Design,-480,2027-03-01",
-    "2027-07-01,Cancel,Studio Suite,DES-01,Chen Wu,Design,590,2027-03-01",
-    "2027-08-01,Cancel,Tally,FIN-01,Fay Lindqvist,Finance,110,2027-03-01",
-    "2027-10-01,Cancel,Gantry,FIN-02,Gus Moreau,Finance,240,2027-03-01",
+    "Date,Action,Product,Workstation,Owner,Department,Saving (USD),Last report,Only after",
+    "2027-06-01,Buy,Office Suite,FIN-01,Fay Lindqvist,Finance,-180,2027-03-01,",
+    "2027-06-01,Cancel,Quill,FIN-01,Fay Lindqvist,Finance,90,2027-03-01,",
+    "2027-07-01,Buy,Press Pack,DES-01,Chen Wu,Design,-480,2027-03-01,",
+    "2027-07-01,Cancel,Studio Suite,DES-01,Chen Wu,Design,590,2027-03-01,",
+    "2027-08-01,Cancel,Tally,FIN-01,Fay Lindqvist,Finance,110,2027-03-01,",
+    "2027-10-01,Cancel,Gantry,FIN-02,Gus Moreau,Finance,240,2027-03-01,",
   ]
 }
 
-test "each of a late machine's rows ends with the date of its last report" {
+test "each of a late machine's rows has the date of its last report" {
   tab = open_tab("/")
   choose_period(tab, 30)
   tab.click("Download the plan")
   rows = csv.rows(tab.downloads()[0].text(), ',').filter(cells => cells.has("SAL-26"))
-  expect rows.map(cells => cells[7..].join(",")) == ["2027-02-18", "2027-02-18", "2027-02-18"]
+  expect rows.map(cells => cells[7]) == ["2027-02-18", "2027-02-18", "2027-02-18"]
 }
 
 test "every machine in the example's plan reported today" {
   tab = open_example()
   tab.click("Download the plan")
   rows = csv.rows(tab.downloads()[0].text(), ',')[1..]
-  expect rows.size == 10 and rows.all(cells => cells.last() == "2027-03-01")
+  expect rows.size == 10 and rows.all(cells => cells[7] == "2027-03-01")
 }
 
 test "there's no plan for machines that don't change" {
@@ -48,19 +48,19 @@ test "each side of a move has its own two rows, if its machine is selected" {
   choose(tab, "Sales")
   tab.click("Download the plan")
   expect csv.rows(tab.downloads()[0].text(), ',')[1..].map(cells => cells.join(",")) == [
-    "2027-05-01,Buy,Podium,SAL-02,Ben Okafor,Sales,-80,2027-03-01",
-    "2027-05-01,Cancel,All Access,SAL-02,Ben Okafor,Sales,200,2027-03-01",
-    "2027-05-01,Move from ENG-01,Quill,SAL-02,Ben Okafor,Sales,0,2027-03-01",
-    "2027-06-01,Start paying,Quill,SAL-02,Ben Okafor,Sales,-90,2027-03-01",
+    "2027-05-01,Buy,Podium,SAL-02,Ben Okafor,Sales,-80,2027-03-01,",
+    "2027-05-01,Cancel,All Access,SAL-02,Ben Okafor,Sales,200,2027-03-01,",
+    "2027-05-01,Move from ENG-01,Quill,SAL-02,Ben Okafor,Sales,0,2027-03-01,ENG-01 has All Access",
+    "2027-06-01,Start paying,Quill,SAL-02,Ben Okafor,Sales,-90,2027-03-01,",
   ]
 
   choose(tab, "Sales")
   choose(tab, "Engineering")
   tab.click("Download the plan")
   expect csv.rows(tab.downloads()[1].text(), ',')[1..].map(cells => cells.join(",")) == [
-    "2027-03-01,Buy,All Access,ENG-01,Eli Haddad,Engineering,-200,2027-03-01",
-    "2027-05-01,Move to SAL-02,Quill,ENG-01,Eli Haddad,Engineering,0,2027-03-01",
-    "2027-06-01,Stop paying,Quill,ENG-01,Eli Haddad,Engineering,90,2027-03-01",
+    "2027-03-01,Buy,All Access,ENG-01,Eli Haddad,Engineering,-200,2027-03-01,",
+    "2027-05-01,Move to SAL-02,Quill,ENG-01,Eli Haddad,Engineering,0,2027-03-01,ENG-01 has All Access",
+    "2027-06-01,Stop paying,Quill,ENG-01,Eli Haddad,Engineering,90,2027-03-01,",
   ]
 }
 

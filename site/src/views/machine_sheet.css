@@ -13,4 +13,5 @@ dd { margin: 0; font-size: 1rem; font-weight: 600 }
 
 #late-report { margin: 0 0 0.6rem }
 #steps small { white-space: normal }
+#steps .condition { color: var(--foreground); font-weight: 600 }
 .date { flex: none; width: 6rem; color: var(--muted-foreground) }

@@ -7,7 +7,7 @@ import ../rules/steps { Step }
 import ../state/office
 import ./launch_log { LaunchLog }
 import ./saving { Saving }
-import ./words { app_names, days_ago, dollars, outcome, product_names }
+import ./words { app_names, days_ago, dollars, move_condition, outcome, product_names }
 
 pub view MachineSheet(advice: Advice, steps: List<Step>, on.close) {
   live machine = advice.machine
@@ -39,7 +39,7 @@ pub view MachineSheet(advice: Advice, steps: List<Step>, on.close) {
     <div>
       <h3>"What to do, and what it saves"</h3>
       if advice.unreported_days() is some(days) { <LateReport days={days}/> }
-      <Steps steps={steps}/>
+      <Steps steps={steps} workstation={@machine.name}/>
     </div>
   </dialog.Sheet>
 }
@@ -73,7 +73,7 @@ view LateReport(days: Int) {
   <p id="late-report" class="alert warning">"{subject} been reported. Check before canceling."</p>
 }
 
-view Steps(steps: List<Step>) {
+view Steps(steps: List<Step>, workstation: Str) {
   <ul id="steps" class="list">
     for at, step in steps.sorted_by(it => it.day) key at {
       <li>
@@ -83,6 +83,9 @@ view Steps(steps: List<Step>) {
         <div>
           {instruction(step)}
           if step.product.apps().size > 1 { <small>{app_names(step.product.apps())}</small> }
+          if move_condition(step, workstation) is some(condition) {
+            <small class="condition">"Only after {condition}."</small>
+          }
         </div>
         <Saving amount={step.saving()}/>
       </li>

@@ -98,12 +98,12 @@ test "a move takes the place of one sheet's cancellation and another's purchase"
   // SAL-02's All Access isn't spare until May 1, and has lapsed by July 1.
   expect steps_of(tab, "ENG-01") == [
     "Today Buy All Access {everything} −$200",
-    "May 1, 2027 Move Quill to SAL-02 $0",
+    "May 1, 2027 Move Quill to SAL-02 Only after ENG-01 has All Access. $0",
     "Jun 1, 2027 Stop paying for Quill $90",
   ]
   expect steps_of(tab, "SAL-02") == [
     "May 1, 2027 Cancel All Access {everything} $200",
-    "May 1, 2027 Move Quill from ENG-01 $0",
+    "May 1, 2027 Move Quill from ENG-01 Only after ENG-01 has All Access. $0",
     "May 1, 2027 Buy Podium −$80",
     "Jun 1, 2027 Start paying for Quill −$90",
   ]
@@ -120,7 +120,7 @@ test "an unlicensed machine receives a bundle, and passes on the seat that this 
   expect read_sheet(tab, "DES-12", ".recommendation b")[0].starts_with("Unlicensed")
   expect steps_of(tab, "DES-12") == [
     "Today Move Office Suite from DES-06 Quill, Tally, Podium $0",
-    "Apr 1, 2027 Move Quill to DES-08 $0",
+    "Apr 1, 2027 Move Quill to DES-08 Only after DES-12 has Office Suite. $0",
     "Apr 1, 2027 Start paying for Office Suite Quill, Tally, Podium −$180",
     "Jun 1, 2027 Stop paying for Quill $90",
     "Jul 1, 2027 Renew Studio Suite Lumen, Stencil, Reel $0",

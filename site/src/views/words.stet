@@ -1,5 +1,6 @@
 // How names, days and sums of money are worded, wherever they appear.
 import ../rules/catalog { App, Product }
+import ../rules/steps { Step }
 
 pub fn app_names(apps: [App]) -> Text {
   if apps.is_empty() { "Nothing" } else { apps.map(app => app.label).join(", ") }
@@ -8,6 +9,13 @@ pub fn app_names(apps: [App]) -> Text {
 pub fn product_names(products: [Product]) -> Text {
   if products.is_empty() { return "No seats" }
   products.sorted_by(product => Int(product)).map(product => product.label).join(" + ")
+}
+
+// What a move in that workstation's steps has to wait for, such as "DES-19 has Press Pack".
+pub fn move_condition(step: Step, workstation: Str) -> Text? {
+  if step.only_after.is_empty() { return none }
+  giver: Str = if step.action is :move_from(other) { other } else { workstation }
+  "{giver} has {product_names(step.only_after)}"
 }
 
 pub fn dollars(amount: Int) -> Text {
