@@ -57,13 +57,60 @@ def check_marketing(tab, scheme):
             problems.append(f"{scheme}: it isn't true that {what}")
 
 
+def check_everything(tab, scheme):
+    """Whatever the usual colors show or tell apart, forced colors have to as well."""
+    tab.set_colors(scheme, is_forced=False)
+    keep_picture(tab, "shown")
+    tab.run("var marks = findMarks(), pairs = findUnlikePairs(marks)")
+
+    tab.set_colors(scheme, is_forced=True)
+    keep_picture(tab, "shown")
+    tab.run("var texts = findTexts(), chosen = all(selected).filter(it => isOnShow(it))")
+    assert tab.run("[marks, pairs, texts].every(found => found.length > 0)")
+    keep_picture_without(tab, "blank", "marks")
+    tab.run("var selectAgain = unselect(chosen)")
+    keep_picture(tab, "unselected")
+    tab.run("selectAgain()")
+
+    for fault, search in {
+        "doesn't show":
+            "marks.filter(it => isOnShow(it) && !standsOut(it, pictures.blank)).map(describe)",
+        "look alike":
+            "pairs.filter(pair => !differ(...pair.map(averageColor)))"
+            ".map(pair => pair.map(describe).join(' and '))",
+        "can't be read":
+            "texts.filter(it => !isReadable(it)).map(it => describe(it.startContainer))",
+        "doesn't look selected":
+            "chosen.filter(it => !standsOut(it, pictures.unselected)).map(describe)",
+    }.items():
+        problems.extend(f"{scheme}: {what} {fault}" for what in tab.run(search))
+
+
+def check_both_themes(tab, check=check_everything):
+    for scheme in ["light", "dark"]:
+        check(tab, scheme)
+
+
 with open_site(os.environ["SITE"]) as tab:
     tab.run(pathlib.Path(__file__).with_name("pixels.js").read_text())
     tab.resize(1400, 3000)
     click(tab, ".choice", "Marketing")
     brush(tab, "91–", "Never")
     assert tab.run("all('.filter-chip').map(it => it.textContent)") == ["Unused for 91+ days", "Marketing"]
-    for scheme in ["light", "dark"]:
-        check_marketing(tab, scheme)
+    check_both_themes(tab, check_marketing)
+    check_both_themes(tab)
 
-sys.exit("\n".join(problems) or None)
+    # The example has every kind of advice, and a machine that isn't reporting.
+    click(tab, "button", "Small example")
+    check_both_themes(tab)
+    for name in ["SAL-02", "DES-02"]:
+        click(tab, "#workstations button", name)
+        check_both_themes(tab)
+        click(tab, "dialog [aria-label=Close]")
+
+    click(tab, "#applications button", "Quill")
+    click(tab, "#departments button", "Switch")
+    click(tab, "#combinations button")
+    check_both_themes(tab)
+
+sys.exit("\n".join(sorted(set(problems))) or None)

@@ -55,3 +55,65 @@ function averageColor(element) {
 function differ(one, other) {
   return Math.hypot(...one.map((level, part) => level - other[part])) >= 35
 }
+
+// This leaves out what's scrolled away, behind a dialog or too small to judge.
+function isOnShow(thing, element = thing) {
+  const { x, y, width, height } = thing.getBoundingClientRect()
+  return Math.min(width, height) >= 1 && Math.max(width, height) >= 3
+    && document.elementsFromPoint(x + width / 2, y + height / 2).includes(element)
+}
+
+function describe(element) {
+  const place = element.closest("section, dialog")?.ariaLabel ?? "The page"
+  const path = [element.parentElement, element].map(
+    it => [it.localName, ...it.classList].join("."))
+  return `${place}: ${path.join(" > ")}`
+}
+
+// A mark is whatever is painted in the usual colors and isn't text or a control, so a new chart's
+// are found too. A histogram's bar has its figure inside it.
+function findMarks() {
+  return all("main *").filter(element => {
+    const style = getComputedStyle(element)
+    const isPainted = element.matches("rect")
+      || style.backgroundColor != "rgba(0, 0, 0, 0)" || style.boxShadow != "none"
+    return isPainted && (element.matches("i") || element.textContent == "")
+      && !element.matches("button, input, select") && isOnShow(element)
+  })
+}
+
+function findTexts() {
+  const walker = document.createTreeWalker(document.body, NodeFilter.SHOW_TEXT), texts = []
+  while (walker.nextNode()) {
+    const range = new Range(), parent = walker.currentNode.parentElement
+    range.selectNode(walker.currentNode)
+    const hasWords = /[\p{L}\d]/u.test(range.toString())
+    if (hasWords && !parent.closest(":disabled") && isOnShow(range, parent)) texts.push(range)
+  }
+  return texts
+}
+
+// The largest mark of each kind, paired with each other kind in its panel that looks different.
+function findUnlikePairs(marks) {
+  const area = mark => pixelsOf(mark).length
+  const byArea = marks.filter(area).toSorted((one, other) => area(one) - area(other))
+  const kinds = [...new Map(byArea.map(mark => [describe(mark), mark])).values()]
+  const family = mark => describe(mark).split(" > ")[0] + mark.localName
+  return kinds.flatMap((one, at) => kinds.slice(at + 1)
+    .filter(other => family(one) == family(other) && differ(averageColor(one), averageColor(other)))
+    .map(other => [one, other]))
+}
+
+const selected = "[aria-pressed=true], [aria-current=page], .brushed"
+
+// Returns a function that selects it all again.
+function unselect(elements) {
+  const attributes = elements.map(it => [...it.attributes].map(({ name, value }) => [name, value]))
+  for (const element of elements) {
+    if (element.ariaPressed) element.ariaPressed = "false"
+    element.ariaCurrent = null
+    element.classList.remove("brushed")
+  }
+  return () => elements.forEach(
+    (element, at) => attributes[at].forEach(pair => element.setAttribute(...pair)))
+}
