@@ -6,7 +6,7 @@ It's written in Stet, whose pages are experimental. This one has only been tried
 
     stet run --watch                  # serves the page, and needs Node 22.15 or later
     stet prove --thorough
-    stet test --thorough --scripts    # some tests need Chromium
+    stet test --thorough --scripts    # some tests need Chromium, and one Python 3
 
 ## Using it
 - **Choose a period,** from 30 to 365 days. Each button shows what it would save.
@@ -66,6 +66,8 @@ A quote's limits are checked at run time, when it's typed and when saved setting
 
 [model.tests](site/src/model.tests) has a plain model with its own catalog, which tries every set of bundles and every schedule. It's compared with the rules on all 256 combinations and on thousands of awkward machines, and its moves with theirs on hundreds of awkward offices, each with a minimum and without. Where a tie allows a machine several plans, the model's moves start from the one that the rules chose. [sessions.tests](site/src/sessions.tests) compares it with the page after each change in seven fixed sessions, which change the office, period, minimum, quotes, switch and selection. They read back every renewal date, the line beside the switch, the downloaded plan, the comparison with list prices, the charts' figures and the first ten workstations. The model takes its machines from the page's own inventor. [two_tabs.tests](site/src/two_tabs.tests) has two tabs change the settings while a dialog is open. Other page tests compare the small example with figures that were worked out by hand.
 
+[forced_colors.py](test/forced_colors.py) measures screenshots of five screens under Chromium's light and dark forced colors. Every mark has to show, kinds that usually differ have to still differ, all text has to be readable, and whatever is selected has to stand out. No real Windows theme has been tried.
+
 ## Its other rules
 - **The brush and the period are separate.** The period decides what counts as used, and the brush only selects machines. Otherwise a brush over old launches would cancel something that was used yesterday. A selected machine brings its whole saving, and not just that of the chosen application.
 - Under a brush, each row of Applications names what it counts, as in "30 idle", "4 used", "4 used, 30 idle" or "None".
@@ -86,6 +88,7 @@ A quote's limits are checked at run time, when it's typed and when saved setting
 - Tabs share the office, the period, the minimum saving, the quotes and the switch. Apply saves only the fields that were edited, and the rest follow what another tab saves. If two tabs edit the same quote, the later Apply wins.
 - A workstation's sheet closes if a change in another tab takes that machine out of the selection.
 - An invented office's dates count from the day on which the page is opened. Contracts renew on the first of a month.
+- **With the browser's forced colors on,** the charts keep their colors, in stronger shades, and nothing is faded. A selected row has a frame, a brushed band has its label lit, bars outside the brush are hatched, and the squares of machines that are left out are smaller.
 - The search under Workstations narrows only that list.
 
 ## The smallest saving worth a change

@@ -75,3 +75,24 @@ html { scroll-padding-top: 3.5rem }
 .track .unknown { background: none; box-shadow: inset 0 0 0 1px var(--tone) }
 
 .chart-head { align-items: end; padding-bottom: 0.35rem; border-bottom: 1px solid var(--border); color: var(--muted-foreground); font-size: 0.76rem }
+
+/* A contrast theme takes away backgrounds and shadows, which is what the charts are drawn with. So
+   each mark keeps its own color, in a shade that's strong enough, and nothing is faded. */
+@media (forced-colors: active) {
+  :root {
+    --used: light-dark(#00695f, #3fd8c6);
+    --idle: light-dark(#b87400, #ffc247);
+    --switch: light-dark(#4450e0, #a9a2ff);
+    --unlicensed: light-dark(#b00028, #ff6b6b);
+    --unknown: CanvasText;
+  }
+
+  .swatch, .track i { forced-color-adjust: none }
+  .has-choice .choice[aria-pressed="false"]:not(:hover) { opacity: 1 }
+
+  /* Only a selected row has a frame. It has no fill, so that its marks still show. */
+  .choice[aria-pressed="true"] { border-color: Highlight; background: Canvas; box-shadow: inset 0 0 0 2px Highlight; color: CanvasText }
+  .choice[aria-pressed="true"] .muted { color: inherit }
+  .choice[aria-pressed="false"]:not(:hover) { border-color: Canvas }
+  .pagination [aria-current="page"] { background: Highlight; color: HighlightText }
+}

@@ -9,3 +9,9 @@
 .legend span { grid-column: 2; color: var(--foreground); font-weight: 600; text-align: start }
 .legend button:hover { background: var(--secondary) }
 .legend button[aria-pressed="true"] { background: var(--selected); box-shadow: inset 0 0 0 1px var(--used); color: var(--foreground) }
+
+@media (forced-colors: active) {
+  .squares .left-out { box-sizing: border-box; border: 2px solid Canvas; opacity: 1 }
+  .legend button[aria-pressed="true"] { border-color: Highlight; background: Canvas; box-shadow: inset 0 0 0 2px Highlight }
+  .legend button[aria-pressed="true"], .legend span { color: CanvasText }
+}

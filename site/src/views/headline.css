@@ -39,3 +39,8 @@ dd { margin: 0; font-size: 1.15rem; font-weight: 600 }
   .comparison { min-height: 2lh }
   .options b, .options small { font-size: 0.72rem }
 }
+
+@media (forced-colors: active) {
+  .options button[aria-pressed="true"] { background: Highlight; color: HighlightText }
+  .options button:focus-visible { outline-color: CanvasText }
+}

@@ -28,3 +28,19 @@
 .period-line .idle { left: 0.5rem; color: var(--warning) }
 
 .slider { width: 100% }
+
+@media (forced-colors: active) {
+  .plot i { forced-color-adjust: none }
+  .plot span { color: CanvasText }
+
+  /* A bar outside the brush is hatched, and a brushed band has its label lit and a line over it. */
+  .band.left-out .plot { opacity: 1 }
+  .band.left-out i { background: repeating-linear-gradient(45deg, var(--tone) 0 2px, Canvas 2px 5px) }
+  .band.brushed { forced-color-adjust: none; background: none; box-shadow: 0 -3px Highlight }
+  .band.brushed small { background: Highlight; color: HighlightText }
+
+  /* The browser's own sliders would each fill their left side, which isn't what's brushed. */
+  .slider :global(input) { forced-color-adjust: none; appearance: none; outline-color: Highlight }
+  .slider :global(input)::-webkit-slider-runnable-track { height: 2px; background: CanvasText }
+  .slider :global(input)::-webkit-slider-thumb { appearance: none; width: 16px; height: 16px; margin-top: -7px; border: 2px solid CanvasText; border-radius: 50% }
+}

@@ -6,3 +6,9 @@ svg { width: 100%; height: 26px; border-radius: 4px; background: var(--secondary
 .tick { fill: var(--tone); stroke: var(--tone); stroke-width: 0.7px; vector-effect: non-scaling-stroke }
 
 .axis { justify-content: space-between; margin-inline: 5.8rem 5.9rem }
+
+@media (forced-colors: active) {
+  li > svg { background: none; outline: 1px solid CanvasText }
+  .shade { opacity: 1; fill-opacity: 0.18; stroke: CanvasText; stroke-width: 2px; vector-effect: non-scaling-stroke }
+  .tick { stroke-width: 1.2px }
+}

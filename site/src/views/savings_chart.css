@@ -19,3 +19,10 @@ b { padding: 0 0 2px 12px; font-size: 0.8rem; white-space: nowrap }
   b { display: none }
   .stair:last-child b { display: block; inset-inline: auto 0 }
 }
+
+@media (forced-colors: active) {
+  .stair i { forced-color-adjust: none }
+  .stair .total { --tone: var(--used); border-top: 2px solid var(--tone); background: color-mix(in srgb, var(--tone) 30%, transparent) }
+  .stair .total.loss { --tone: var(--unlicensed); border-top: none; border-bottom: 2px solid var(--tone) }
+  .total, .stair:hover .total { opacity: 1 }
+}

@@ -17,3 +17,7 @@
   .bars { grid-area: 2 / 1 / 3 / -1 }
   .legend { grid-column: auto }
 }
+
+@media (forced-colors: active) {
+  .current { --tone: light-dark(#767676, #9a9a9a) }
+}

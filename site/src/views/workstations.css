@@ -6,3 +6,9 @@
 .installed .used { background: var(--used); color: var(--card) }
 .installed .idle { background: color-mix(in srgb, var(--idle) 24%, transparent); color: var(--warning) }
 .installed .unknown { box-shadow: inset 0 0 0 1px var(--unknown); color: var(--unknown) }
+
+@media (forced-colors: active) {
+  .installed > span { forced-color-adjust: none }
+  .installed .used { color: Canvas }
+  .installed .idle { box-shadow: inset 0 -3px var(--idle); color: CanvasText }
+}
