@@ -124,3 +124,29 @@ test "the Move column leaves the savings in view on a phone that's on its side, 
 
   expect cells(tab, "May 1, 2027", ["If all renew", "Recommended"]) == ["$26,730", "$12,400"]
 }
+
+test "a row says which moved seats the selected machines start or stop paying for" {
+  set_time_limit(120s)
+  tab = open_tab("/")
+  tab.click(css("#departments .legend button:has(.unlicensed)"))
+  expect cells(tab, "Today", ["Move"]) == ["1 Office Suite, 4 Flowline"]
+  expect cells(tab, "Apr 1, 2027", ["Move", "Saving"])
+    == ["1 Quill Start paying for 1 Office Suite", "−$180"]
+  expect cells(tab, "Jun 1, 2027", ["Move", "Saving"]) == ["Stop paying for 1 Quill", "$90"]
+  expect cells(tab, "Jul 1, 2027", ["Move"]) == ["–"]
+  expect cells(tab, "Oct 1, 2027", ["Move", "Saving"]) == ["Start paying for 4 Flowline", "−$600"]
+}
+
+test "a seat that moves within the selection changes no payment" {
+  set_time_limit(120s)
+  tab = open_tab("/")
+  expect not rows(tab).any(row => row.contains("paying"))
+
+  choose(tab, "Marketing")
+  expect cells(tab, "Dec 1, 2027", ["Cancel", "Move", "Saving"])
+    == ["4 Stencil", "Start paying for 4 Lumen, 2 Stencil", "−$480"]
+  expect cells(tab, "Feb 1, 2028", ["Move", "Saving"]) == ["Start paying for 5 Reel", "−$1,600"]
+
+  // Its Gantry moved within Marketing.
+  expect cells(tab, "Oct 1, 2027", ["Move"]) == ["–"]
+}
