@@ -190,8 +190,24 @@ fn Session.renewal_row(self, day: Int, steps: [Step], made: [Transfer]) -> Text 
   ].list()
 
   replaced = made.map(transfer => transfer.bought).filter(step => step.day == day)
-  if @moves_seats { cells.insert(3, seats_to(:buy, replaced)) }
+  if @moves_seats { cells.insert(3, move_cell(replaced, due)) }
   cells.join(" ")
+}
+
+fn move_cell(replaced: [Step], due: [Step]) -> Text {
+  var starts = List<Text>(), stops = List<Text>()
+  for product in Product.all {
+    own = due.filter(step => step.product == product)
+    net = own.count(it => it.action == :start_paying) - own.count(it => it.action == :stop_paying)
+    if net > 0 { starts.push("{net} {product.label}") }
+    if net < 0 { stops.push("{-net} {product.label}") }
+  }
+
+  var lines = List<Text>()
+  if not replaced.is_empty() { lines.push(seats_to(:buy, replaced)) }
+  if not starts.is_empty() { lines.push("Start paying for {starts.join(", ")}") }
+  if not stops.is_empty() { lines.push("Stop paying for {stops.join(", ")}") }
+  if lines.is_empty() { "–" } else { lines.join(" ") }
 }
 
 fn paid_for(actions: [Action], steps: [Step]) -> Int {

@@ -1,6 +1,7 @@
 // Adds up the advice for many machines, as a whole and by renewal day.
 import ./advice { Advice }
-import ./catalog { Product }
+import ./catalog { Prices, Product }
+import ./cover { cost }
 import ./machine { DaysAhead }
 import ./plan { Plan }
 import ./steps { Action, Step, saved_by }
@@ -39,6 +40,28 @@ pub fn Bill.seats(self, action: Action) -> Int { @steps.count(step => step.actio
 
 pub fn Bill.for_product(self, product: Product) -> Bill {
   Bill { steps: @steps.filter(step => step.product == product) }
+}
+
+// What a bill's saving is made of. Each list has a product once for each seat.
+pub data Changes { canceled: List<Product>, bought: List<Product> }
+
+pub fn Bill.changes(self) -> Changes {
+  // No money is saved or spent without a seat to show for it.
+  claim every prices: Prices {
+    if is_priced_at(@steps, prices) {
+      @saving() == cost(result.canceled, prices) - cost(result.bought, prices)
+    }
+  }
+
+  Changes { canceled: @products(:cancel), bought: @products(:buy) }
+}
+
+spec fn is_priced_at(steps: [Step], prices: Prices) -> Bool {
+  every step in steps { step.price == prices.price(step.product) }
+}
+
+fn Bill.products(self, action: Action) -> List<Product> {
+  @steps.filter(step => step.action == action).map(step => step.product)
 }
 
 // A step for each purchase that a move replaces, at the price that would have been paid.

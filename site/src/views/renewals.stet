@@ -92,11 +92,12 @@ view Seats(parts: List<Text>) {
 }
 
 fn row_for(renewal: Renewal, moves: [Step]) -> Row {
+  changes = renewal.bill.changes()
   Row {
     date: office.date_in(renewal.day),
-    cancel: seats_in(renewal.bill.steps.filter(step => step.action == :cancel)),
-    buy: seats_in(renewal.bill.steps.filter(step => step.action == :buy)),
-    move: seats_in(moves.filter(step => step.day == renewal.day)),
+    cancel: seats_in(changes.canceled),
+    buy: seats_in(changes.bought),
+    move: seats_in(moves.filter(step => step.day == renewal.day).map(step => step.product)),
     current: renewal.bill.current_cost(),
     advised: renewal.bill.advised_cost(),
     saving: renewal.bill.saving(),
@@ -104,9 +105,9 @@ fn row_for(renewal: Renewal, moves: [Step]) -> Row {
   }
 }
 
-fn seats_in(steps: [Step]) -> List<Text> {
+fn seats_in(products: [Product]) -> List<Text> {
   Product.all.filter_map(product => {
-    seats = steps.count(step => step.product == product)
+    seats = products.count(it => it == product)
     if seats > 0 { "{seats} {product.label}" } else { none }
   })
 }
