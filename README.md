@@ -48,6 +48,7 @@ These are proved of the plan with its moves, for any office, in [plan.stet](site
 These are proved of many machines, in [filter.stet](site/src/rules/filter.stet), [totals.stet](site/src/rules/totals.stet) and [list_prices.stet](site/src/rules/list_prices.stet).
 - A selection has exactly the machines that match its departments, advice, applications, brush and combination, each once and with its advice and its moves unchanged.
 - The totals are the sums over those machines, with the same yearly bills whether seats move or not, and each of their steps is under its own date. A date's running total counts exactly the savings up to that date, and the last is the whole saving.
+- **Each date's saving is the price of what its row cancels or stops paying for, less what it buys or starts paying for,** for any selection. Those four lists have exactly that date's seats, with a product's starts and stops set against each other.
 - The comparison with list prices is the recommended bill, less what the same machines' would be at list prices, with the same minimum.
 - With Any, lower prices never raise a machine's recommended bill. With a minimum they can, but by less than the minimum for each machine.
 
@@ -57,7 +58,7 @@ These are only tested:
 - **The catalog,** meaning its prices, what each bundle includes and that a quote replaces a list price, all of which the proofs take on trust.
 - **That the page gives the rules** the chosen office, period, minimum, quotes and switch, and turns a click or a drag into the right selection.
 - **The order by name,** which decides who gets a seat among one day's purchases, and which of several spare seats moves. The proofs also take it on trust that no two workstations share a name.
-- The counts in the charts, the spending on each product, the number of seats to cancel, buy or move on each date, the line beside the switch, and that machines which use the same applications count as one combination.
+- The counts in the charts, the spending on each product, the number of seats that move on each date, the line beside the switch, and that machines which use the same applications count as one combination.
 - How a typed quote is read, which is tried for all 9,999 prices in ten spellings.
 - That the comparison with list prices is given the selected machines, their period and their minimum, and when it's shown.
 - The invented offices, calendar dates, the download, the saved settings and all that's drawn.
@@ -109,6 +110,7 @@ With "Move spare seats" off, nothing moves. With it on:
 - A sheet and the download have two steps, the move and the change in who pays, in place of each cancellation or purchase that a move replaces.
 - **A move says what it has to wait for.** Take the moved seat's applications that the giver uses and that no seat it renews includes. If there are any, the move names every seat that the giver buys or receives by that day which includes one, with " + " between several. Both machines' sheets say "Only after DES-19 has Press Pack." Both rows of the move have "DES-19 has Press Pack" in the download's last column, "Only after", which is empty on all other rows.
 - The table's "Move" column counts each move that a selected machine takes part in, once, on the day of the move. A moved seat is never under "Cancel" or "Buy". In a window under 1,024 pixels wide, "If all renew" and "Recommended" make way for it.
+- After a day's moves, that column says "Start paying for 5 Reel" and then "Stop paying for 1 Quill". For each product, that's the moved seats that the selected machines start paying for on that day, less those that they stop paying for, unless it comes to zero. So it never appears for the whole office.
 - The line beside the switch counts the moves to selected machines, and adds up their prices. That includes a seat which moves on its own renewal day, though it's then paid for on the day that the purchase would have been.
 
 ## The code

@@ -43,17 +43,65 @@ pub fn Bill.for_product(self, product: Product) -> Bill {
 }
 
 // What a bill's saving is made of. Each list has a product once for each seat.
-pub data Changes { canceled: List<Product>, bought: List<Product> }
+pub data Changes {
+  canceled: List<Product>,
+  bought: List<Product>,
+  started: List<Product>,
+  stopped: List<Product>,
+}
 
 pub fn Bill.changes(self) -> Changes {
   // No money is saved or spent without a seat to show for it.
   claim every prices: Prices {
     if is_priced_at(@steps, prices) {
-      @saving() == cost(result.canceled, prices) - cost(result.bought, prices)
+      @saving()
+        == cost(result.canceled, prices)
+          + cost(result.stopped, prices)
+          - cost(result.bought, prices)
+          - cost(result.started, prices)
     }
   }
 
-  Changes { canceled: @products(:cancel), bought: @products(:buy) }
+  // Each list has just its own seats. Payments that start and stop for one product cancel out, as
+  // they do when a seat moves between two of the bill's machines.
+  claim every product: Product {
+    net = seats_with(@steps, :start_paying, product) - seats_with(@steps, :stop_paying, product)
+    result.canceled.count_of(product) == seats_with(@steps, :cancel, product)
+      and result.bought.count_of(product) == seats_with(@steps, :buy, product)
+      and result.started.count_of(product) == max(0, net)
+      and result.stopped.count_of(product) == max(0, -net)
+  }
+
+  (started, stopped) = cancel_out(@products(:start_paying), @products(:stop_paying))
+  Changes { canceled: @products(:cancel), bought: @products(:buy), started, stopped }
+}
+
+// What's left of each list, once the seats that are in both have been taken out.
+fn cancel_out(starts: [Product], stops: [Product]) -> (List<Product>, List<Product>) {
+  claim every prices: Prices {
+    cost(result.0, prices) - cost(result.1, prices) == cost(starts, prices) - cost(stops, prices)
+  }
+
+  claim every product: Product {
+    net = starts.count_of(product) - stops.count_of(product)
+    result.0.count_of(product) == max(0, net) and result.1.count_of(product) == max(0, -net)
+  }
+
+  var started = List<Product>(), stopped: List<Product> = stops
+  for done, start in starts {
+    invariant every product: Product {
+      net = starts[..done].count_of(product) - stops.count_of(product)
+      started.count_of(product) == max(0, net) and stopped.count_of(product) == max(0, -net)
+    }
+
+    if stopped.find(start) is some(at) { stopped.remove(at) } else { started.push(start) }
+  }
+
+  (started, stopped)
+}
+
+spec fn seats_with(steps: [Step], action: Action, product: Product) -> Int {
+  steps.count(step => step.action == action and step.product == product)
 }
 
 spec fn is_priced_at(steps: [Step], prices: Prices) -> Bool {
@@ -61,6 +109,17 @@ spec fn is_priced_at(steps: [Step], prices: Prices) -> Bool {
 }
 
 fn Bill.products(self, action: Action) -> List<Product> {
+  claim every product: Product {
+    result.count_of(product) == seats_with(@steps, action, product)
+  }
+
+  claim every prices: Prices {
+    if is_priced_at(@steps, prices) {
+      cost(result, prices)
+        == @steps.sum(step => if step.action == action { Int(step.price) } else { 0 })
+    }
+  }
+
   @steps.filter(step => step.action == action).map(step => step.product)
 }
 

@@ -22,3 +22,17 @@ test "a product's bill has only its own seats" {
 }
 
 test "no machines have no renewals" { expect Bill.of([]).by_day() == [] }
+
+test "a payment that starts cancels out one that stops, but only for the same product" {
+  changes = Bill {
+    steps: [
+      Step { action: :start_paying, product: :quill, day: 40, price: 90 },
+      Step { action: :stop_paying, product: :tally, day: 40, price: 110 },
+      Step { action: :stop_paying, product: :quill, day: 40, price: 90 },
+      Step { action: :start_paying, product: :quill, day: 40, price: 90 },
+      Step { action: :cancel, product: :quill, day: 40, price: 90 },
+    ],
+  }.changes()
+
+  expect changes == Changes { canceled: [:quill], bought: [], started: [:quill], stopped: [:tally] }
+}

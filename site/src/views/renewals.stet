@@ -20,6 +20,8 @@ data Row {
   cancel: List<Text>,
   buy: List<Text>,
   move: List<Text>,
+  start: List<Text>,
+  stop: List<Text>,
   current: Int,
   advised: Int,
   saving: Int,
@@ -69,7 +71,7 @@ view RenewalTable(rows: List<Row>) {
         "date" => "{locale.date(row.date)}"
         "cancel" => <Seats parts={row.cancel}/>
         "buy" => <Seats parts={row.buy}/>
-        "move" => <Seats parts={row.move}/>
+        "move" => <Moves row={row}/>
         "current" => "{dollars(row.current)}"
         "advised" => "{dollars(row.advised)}"
         "saving" => <Saving amount={row.saving}/>
@@ -78,6 +80,16 @@ view RenewalTable(rows: List<Row>) {
       }
     }
   </data_table.Table>
+}
+
+view Moves(row: Row) {
+  <div>
+    if not row.move.is_empty() or (row.start.is_empty() and row.stop.is_empty()) {
+      <Seats parts={row.move}/>
+    }
+    if not row.start.is_empty() { <div>"Start paying for " <Seats parts={row.start}/></div> }
+    if not row.stop.is_empty() { <div>"Stop paying for " <Seats parts={row.stop}/></div> }
+  </div>
 }
 
 // A line may break between the parts, but not between a number and its product.
@@ -98,6 +110,8 @@ fn row_for(renewal: Renewal, moves: [Step]) -> Row {
     cancel: seats_in(changes.canceled),
     buy: seats_in(changes.bought),
     move: seats_in(moves.filter(step => step.day == renewal.day).map(step => step.product)),
+    start: seats_in(changes.started),
+    stop: seats_in(changes.stopped),
     current: renewal.bill.current_cost(),
     advised: renewal.bill.advised_cost(),
     saving: renewal.bill.saving(),

@@ -69,7 +69,7 @@ test "a move is counted once on its day if either machine is selected, and money
   choose(tab, "Sales")
   expect rows(tab)[1..] == [
     "May 1, 2027 1 All Access 1 Podium 1 Quill $200 $80 $120 $120",
-    "Jun 1, 2027 – – – $0 $90 −$90 $30",
+    "Jun 1, 2027 – – Start paying for 1 Quill $0 $90 −$90 $30",
   ]
 
   choose(tab, "Sales")
@@ -77,7 +77,7 @@ test "a move is counted once on its day if either machine is selected, and money
   expect rows(tab) == [
     "Today – 1 All Access – $0 $200 −$200 −$200",
     "May 1, 2027 – – 1 Quill $0 $0 $0 −$200",
-    "Jun 1, 2027 – – – $90 $0 $90 −$110",
+    "Jun 1, 2027 – – Stop paying for 1 Quill $90 $0 $90 −$110",
   ]
   expect tab.texts(css(".stair")) == ["−$200", "−$200", "−$110"]
 }
@@ -149,4 +149,18 @@ test "a seat that moves within the selection changes no payment" {
 
   // Its Gantry moved within Marketing.
   expect cells(tab, "Oct 1, 2027", ["Move"]) == ["–"]
+}
+
+test "the payments fit a phone, and leave the savings in view on wider screens" {
+  set_time_limit(120s)
+  tab = open_tab("/")
+  choose(tab, "Marketing")
+  for width in [320, 360, 769, 1024] {
+    tab.resize(width, 800)
+    expect tab.has_text(css("#renewals tbody"), "Start paying for 4 Lumen, 2 Stencil")
+    expect tab.bounding_box(css("#renewals table")).width < tab.bounding_box(css("#renewals")).width
+    if width < 769 {
+      expect not tab.overflows_horizontally(css("#renewals table"))
+    }
+  }
 }
