@@ -1,6 +1,6 @@
 import csv
-import test_tabs { BrowserTab, open_tab }
-import ../helpers { apply_quote, choose, choose_period, open_example, toggle_moves }
+import test_tabs { BrowserTab, open_tab, wait }
+import ../helpers { apply_quote, choose, choose_minimum, choose_period, open_example, toggle_moves }
 
 with test_tabs
 
@@ -118,4 +118,35 @@ test "with moves off, the last column is there and is empty" {
   tab = open_tab("/")
   toggle_moves(tab)
   expect downloaded_rows(tab).map(cells => cells[8]) == List<Text>.filled(451, "")
+}
+
+fn downloaded_name(tab: BrowserTab) -> Text {
+  wait(2s)  // Chromium allows only ten downloads in a burst.
+  earlier = tab.downloads().size
+  tab.click("Download the plan")
+  tab.downloads()[earlier].name
+}
+
+test "the file's name gives the period, and whatever else makes it a trial or a part" {
+  set_time_limit(120s)
+  tab = open_tab("/")
+  expect downloaded_name(tab) == "seat-plan-2027-03-01-90-days.csv"
+
+  choose(tab, "Marketing")
+  choose_period(tab, 30)
+  choose_minimum(tab, "$50")
+  apply_quote(tab, "Quill", "75")
+  toggle_moves(tab)
+  expect downloaded_name(tab)
+    == "seat-plan-2027-03-01-30-days-minimum-50-quotes-no-moves-32-of-240.csv"
+}
+
+test "the name counts the selected machines, unless that's all of them" {
+  set_time_limit(120s)
+  tab = open_example()
+  choose(tab, "Finance")
+  expect downloaded_name(tab) == "seat-plan-2027-03-01-90-days-2-of-7.csv"
+
+  for department in ["Sales", "Design", "Engineering"] { choose(tab, department) }
+  expect downloaded_name(tab) == "seat-plan-2027-03-01-90-days.csv"
 }
