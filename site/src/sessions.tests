@@ -233,17 +233,33 @@ fn money(amount: Int) -> Text {
 
 fn steps_of(plans: [Plan]) -> List<Step> { plans.flat_map(plan => plan.steps) }
 
-fn download(tab: BrowserTab) -> List<Text> {
+fn Session.office_size(self) -> Int {
+  if @is_example { 7 } else { 240 }
+}
+
+fn Session.file_name(self, selected: Int) -> Text {
+  parts: List<Text?> = [
+    "seat-plan-{@today}-{@period}-days",
+    @minimum.map(least => "minimum-{least}"),
+    if @prices.quotes.size > 0 { "quotes" } else { none },
+    if @moves_seats { none } else { "no-moves" },
+    if selected == @office_size() { none } else { "{selected}-of-{@office_size()}" },
+  ]
+  "{parts.filter_map(part => part).join("-")}.csv"
+}
+
+fn download(tab: BrowserTab, name: Str) -> List<Text> {
   if tab.is_disabled("Download the plan") { return [] }
   wait(2s)  // Chromium allows only ten downloads in a burst.
   earlier = tab.downloads().size
   tab.click("Download the plan")
   file = tab.downloads().get(earlier) else panic("nothing was downloaded")
+  expect file.name == name
   csv.rows(file.text(), ',')[1..].map(cells => cells.join(","))
 }
 
 fn Session.check_summary(self, tab: BrowserTab, selected: [Plan]) {
-  expect status(tab).starts_with("{selected.size} of {if @is_example { 7 } else { 240 }} ")
+  expect status(tab).starts_with("{selected.size} of {@office_size()} ")
   expect tab.texts(css("#figures dd")) == [
     money(paid_except(:buy, steps_of(selected))),
     money(selected.sum(plan => price_of_all(plan.cover, @prices))),
@@ -375,7 +391,8 @@ fn Session.check(self, tab: BrowserTab) {
 
   // A session that selected nothing would agree with any model.
   expect not selected.is_empty()
-  expect download(tab) == moved.flat_map(plan => @csv_rows(plan)).sorted()
+  expect download(tab, @file_name(selected.size))
+    == moved.flat_map(plan => @csv_rows(plan)).sorted()
   @check_summary(tab, selected)
   @check_quotes_worth(tab, selected)
   @check_moves_line(tab, made.filter(it => is_selected.has(it.receiver)))

@@ -150,3 +150,36 @@ test "the name counts the selected machines, unless that's all of them" {
   for department in ["Sales", "Design", "Engineering"] { choose(tab, department) }
   expect downloaded_name(tab) == "seat-plan-2027-03-01-90-days.csv"
 }
+
+test "no two mixes of settings and selection download under one name" {
+  set_time_limit(120s)
+  tab = open_example()
+  var names = [downloaded_name(tab)].list()
+
+  // Each turn switches one of four things, in an order that reaches all sixteen mixes. The quote
+  // counts even though it's the list price.
+  var is_on = [false; 4]
+  for switched in [0, 1, 0, 2, 0, 1, 0, 3, 0, 1, 0, 2, 0, 1, 0] {
+    is_on[switched] = not is_on[switched]
+    match switched {
+      0 => toggle_moves(tab)
+      1 => choose(tab, "Sales")
+      2 => choose_minimum(tab, if is_on[2] { "$25" } else { "Any" })
+      else => apply_quote(tab, "Quill", "90")
+    }
+
+    names.push(downloaded_name(tab))
+  }
+
+  for days in [30, 60, 180, 365] {
+    choose_period(tab, days)
+    names.push(downloaded_name(tab))
+  }
+
+  for minimum in ["$25", "$50", "$100"] {
+    choose_minimum(tab, minimum)
+    names.push(downloaded_name(tab))
+  }
+
+  expect Set.of(names).size == 23
+}
