@@ -85,6 +85,7 @@ A quote's limits are checked at run time, when it's typed and when saved setting
 - If two new bundles share an application that lapses before either is otherwise needed, one is bought in time for it and the other waits. Either may be bought first.
 - A quote is in whole dollars, from 1 to 9,999. It may be written as "$1,200.00", whatever the browser's language. The form gives those limits, and so does each refusal, which saves nothing.
 - **A quote reprices both bills,** renewals and purchases alike, so a discount can lower the headline. While any quote is saved and any machine is selected, the summary also says how much less or more the recommended bill is than at list prices. That's for the very machines that are selected, in the same period and with the same minimum, each with the advice that it would get at list prices.
+- **A download's name says which plan it is,** as in "seat-plan-2027-03-01-90-days.csv". After the period come "-minimum-50" with a minimum, "-quotes" while any quote is saved, "-no-moves" with moves off, and "-32-of-240" when some machines aren't selected. The name doesn't tell which office, which quotes or which machines.
 - "Use list prices" and "Invent another" have no undo.
 - Tabs share the office, the period, the minimum saving, the quotes and the switch. Apply saves only the fields that were edited, and the rest follow what another tab saves. If two tabs edit the same quote, the later Apply wins.
 - A workstation's sheet closes if a change in another tab takes that machine out of the selection.

@@ -18,11 +18,24 @@ pub view DownloadButton() {
   <button
     class="primary"
     disabled={not @has_changes}
-    on.click={Files.download(File([plan_csv(selection.plans)], "seat-plan-{office.today}.csv"))}
+    on.click={Files.download(File([plan_csv(selection.plans)], file_name()))}
   >
     <Icon name={icons.download}/>
     "Download the plan"
   </button>
+}
+
+// The name keeps a trial, or a part of the plan, from passing for the real one.
+fn file_name() -> Text {
+  var name = "seat-plan-{office.today}-{office.period.days}-days"
+  if office.minimum != :any_saving { name.add("-minimum-{office.minimum.dollars}") }
+  if not office.prices.quotes.is_empty() { name.add("-quotes") }
+  if not office.moves_seats { name.add("-no-moves") }
+  if selection.advice.size < office.advice.size {
+    name.add("-{selection.advice.size}-of-{office.advice.size}")
+  }
+
+  "{name}.csv"
 }
 
 fn plan_csv(plans: [Plan]) -> Text {
