@@ -1,5 +1,5 @@
 import test_tabs { css, open_tab }
-import ../helpers { headline, open_example }
+import ../helpers { apply_quote, headline, open_example }
 
 with test_tabs
 
@@ -90,4 +90,25 @@ test "a mistake still stops the form after another tab has saved a quote" {
   second.click("Apply")
   first.click("Apply")
   expect (first.value("Quote for Quill"), first.value("Quote for Reel")) == ("12.50", "400")
+}
+
+test "a mistake stays in its field when another tab saves that very quote" {
+  set_time_limit(120s)
+  first = open_example()
+  second = open_tab("/")
+  first.click("Try a quote")
+  first.type("Quote for Quill", "12.50")
+  apply_quote(second, "Quill", "60")
+  apply_quote(second, "Reel", "300")
+  expect (first.value("Quote for Quill"), first.value("Quote for Reel")) == ("12.50", "300")
+
+  first.click("Apply")
+  expect first.texts(css("dialog .field-error")) == ["This must be whole dollars, from 1 to 9,999."]
+  expect second.texts(css("#spending-quill small")) == ["$60"]
+
+  first.type("Quote for Quill", "70")
+  first.click("Apply")
+  for tab in [first, second] {
+    expect tab.texts(css("#spending-quill small, #spending-reel small")) == ["$70", "$300"]
+  }
 }
