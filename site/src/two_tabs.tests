@@ -80,6 +80,61 @@ test "a saved quote changes only when someone who can see it changes it" {
   }
 }
 
+// What one field holds at first, what's typed in it, and what another tab then saves, in turn.
+data Story { saved: Text, typed: Text?, elsewhere: List<Text> }
+
+const mistakes: List<Text> = ["12.50", "0", "$", "ten"]
+
+fn draw_story(edit rng: random.Rng) -> Story {
+  quotes: List<Text> = ["", "60", "75"]
+  entries = quotes + mistakes
+  Story {
+    saved: quotes[rng.below(3)],
+    typed: if rng.chance(0.15) { none } else { entries[rng.below(entries.size)] },
+    elsewhere: List.filled_by(2, _ => quotes[rng.below(3)]),
+  }
+}
+
+fn save_quotes(tab: BrowserTab, texts: [Text]) {
+  tab.click(css("#spending header > button"))
+  for at, product in Product.all { tab.type("Quote for {product.label}", texts[at]) }
+  tab.click("Apply")
+}
+
+fn fields(tab: BrowserTab) -> List<Text> {
+  Product.all.map(product => tab.value("Quote for {product.label}"))
+}
+
+test "another tab changes only a field that shows what was saved, and each mistake is refused" {
+  set_time_limit(300s)
+  var rng = random.new(each(0..3))
+  stories = Product.all.map(_ => draw_story(edit rng))
+  first = open_example()
+  second = open_tab("/")
+  var saved = stories.map(story => story.saved)
+  save_quotes(second, saved)
+  first.click(css("#spending header > button"))
+  for at, product in Product.all {
+    if stories[at].typed is some(text) { first.type("Quote for {product.label}", text) }
+  }
+
+  var shown = stories.map(story => story.typed else story.saved)
+  for turn in 0..2 {
+    for at, story in stories {
+      if shown[at] == saved[at] { shown[at] = story.elsewhere[turn] }
+      saved[at] = story.elsewhere[turn]
+    }
+
+    save_quotes(second, saved)
+    expect fields(first) == shown
+  }
+
+  settings = second.stored(:local, "settings")
+  first.click("Apply")
+  expect first.count(css("dialog .field-error")) == shown.count(text => mistakes.has(text))
+  expect fields(first) == shown and first.stored(:local, "settings") == settings
+}
+
 type Setting = period | quote | office
 
 // Each of these leaves the example's FIN-02 without its Trim, and a second call undoes that.
