@@ -65,7 +65,7 @@ These are only tested:
 
 A quote's limits are checked at run time, when it's typed and when saved settings are read. That moves start from advice which has none yet is checked on every call.
 
-[model.tests](site/src/model.tests) has a plain model with its own catalog, which tries every set of bundles and every schedule. It's compared with the rules on all 256 combinations and on thousands of awkward machines, and its moves with theirs on hundreds of awkward offices, each with a minimum and without. Where a tie allows a machine several plans, the model's moves start from the one that the rules chose. [sessions.tests](site/src/sessions.tests) compares it with the page after each change in seven fixed sessions, which change the office, period, minimum, quotes, switch and selection. They read back every renewal date, the line beside the switch, the downloaded plan, the comparison with list prices, the charts' figures and the first ten workstations. The model takes its machines from the page's own inventor. [two_tabs.tests](site/src/two_tabs.tests) has two tabs change the settings while a dialog is open. Other page tests compare the small example with figures that were worked out by hand.
+[model.tests](site/src/model.tests) has a plain model with its own catalog, which tries every set of bundles and every schedule. It's compared with the rules on all 256 combinations and on thousands of awkward machines, and its moves with theirs on hundreds of awkward offices, each with a minimum and without. Where a tie allows a machine several plans, the model's moves start from the one that the rules chose. [sessions.tests](site/src/sessions.tests) compares it with the page after each change in seven fixed sessions, which change the office, period, minimum, quotes, switch and selection. They read back every renewal date, the line beside the switch, the downloaded plan, the comparison with list prices, the charts' figures and the first ten workstations. The model takes its machines from the page's own inventor. [two_tabs.tests](site/src/two_tabs.tests) has two tabs change the settings while a dialog is open, with mistakes in its fields too. Other page tests compare the small example with figures that were worked out by hand.
 
 [forced_colors.py](test/forced_colors.py) measures screenshots of five screens under Chromium's light and dark forced colors. Every mark has to show, kinds that usually differ have to still differ, all text has to be readable, and whatever is selected has to stand out. No real Windows theme has been tried.
 
@@ -87,7 +87,7 @@ A quote's limits are checked at run time, when it's typed and when saved setting
 - **A quote reprices both bills,** renewals and purchases alike, so a discount can lower the headline. While any quote is saved and any machine is selected, the summary also says how much less or more the recommended bill is than at list prices. That's for the very machines that are selected, in the same period and with the same minimum, each with the advice that it would get at list prices.
 - **A download's name says which plan it is,** as in "seat-plan-2027-03-01-90-days.csv". After the period come "-minimum-50" with a minimum, "-quotes" while any quote is saved, "-no-moves" with moves off, and "-32-of-240" when some machines aren't selected. The name doesn't tell which office, which quotes or which machines.
 - "Use list prices" and "Invent another" have no undo.
-- Tabs share the office, the period, the minimum saving, the quotes and the switch. Apply saves only the fields that were edited, and the rest follow what another tab saves. If two tabs edit the same quote, the later Apply wins.
+- Tabs share the office, the period, the minimum saving, the quotes and the switch. Apply saves only the fields that were edited, and the rest follow what another tab saves. A field with a mistake in it counts as edited, so it keeps its text, and Apply refuses it. If two tabs edit the same quote, the later Apply wins.
 - A workstation's sheet closes if a change in another tab takes that machine out of the selection.
 - An invented office's dates count from the day on which the page is opened. Contracts renew on the first of a month.
 - **With the browser's forced colors on,** the charts keep their colors, in stronger shades, and nothing is faded. A selected row has a frame, a brushed band has its label lit, bars outside the brush are hatched, and the squares of machines that are left out are smaller.

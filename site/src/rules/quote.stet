@@ -18,6 +18,11 @@ pub Quote is Shown, FromText {
   }
 }
 
+// A blank isn't one, since it stands for the list price.
+pub fn is_mistake(text: Str) -> Bool {
+  not unicode.trim(text).is_empty() and Quote.read(text) is none
+}
+
 // A keyboard may type another script's digits, and right-to-left text has invisible marks in it.
 fn in_plain_digits(text: Str) -> Text {
   var plain = ""

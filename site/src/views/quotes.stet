@@ -3,7 +3,7 @@ import fields
 import extra/data_table
 import widgets/dialog
 import ../rules/catalog { Prices, Product }
-import ../rules/quote { Quote }
+import ../rules/quote { Quote, is_mistake }
 import ../state/office
 import ./words { app_names, dollars }
 
@@ -13,18 +13,21 @@ Row is fields.Fields
 const rows = Product.all.map(product => Row { product, list_price: product.list_price })
 
 pub view QuotesDialog(on.close) {
-  var quotes = Product.all.map(product => quote_in(office.prices, product))
+  // These are the fields' texts, since a quote couldn't tell a mistake from a blank.
+  var texts = Product.all.map(product => text_in(office.prices, product))
 
   // The saved prices that the fields were last filled from.
   var unedited = office.prices
-  live edited = Product.all.filter(it => @quotes[Int(it)] != quote_in(@unedited, it))
+  live edited = Product.all.filter(it => is_edit(@texts[Int(it)], quote_in(@unedited, it)))
 
   // If another tab saves a quote, it shows here too, unless its field has been edited.
   task follow_saved_quotes {
     restart on office.prices
 
     for product in Product.all.filter(it => not @edited.has(it)) {
-      @quotes[Int(product)] = quote_in(office.prices, product)
+      if quote_in(office.prices, product) != quote_in(@unedited, product) {
+        @texts[Int(product)] = text_in(office.prices, product)
+      }
     }
 
     @unedited = office.prices
@@ -36,8 +39,8 @@ pub view QuotesDialog(on.close) {
   }
 
   fn use_list_prices() {
-    @quotes.fill(none)
-    apply(@quotes)
+    @texts.fill("")
+    apply(List.filled(Product.all.size, none))
   }
 
   <dialog.AlertDialog class="quotes" aria-label="Renewal quotes" on.close={on.close()}>
@@ -47,7 +50,7 @@ pub view QuotesDialog(on.close) {
     </p>
     // Passing `form` puts a refusal beside its field.
     <form on.submit={apply(form)}>
-      <QuoteTable quotes={edit @quotes}/>
+      <QuoteTable texts={edit @texts}/>
       <footer>
         <button
           type="button"
@@ -64,7 +67,7 @@ pub view QuotesDialog(on.close) {
   </dialog.AlertDialog>
 }
 
-view QuoteTable(edit quotes: List<Quote?>) {
+view QuoteTable(edit texts: List<Text>) {
   live columns = [
     data_table.column("product", "Product", sortable: false),
     data_table.column("list_price", "List price", sortable: false),
@@ -82,7 +85,8 @@ view QuoteTable(edit quotes: List<Quote?>) {
           inputmode="numeric"
           autocomplete="off"
           aria-label="Quote for {row.product.label}"
-          value={edit @quotes[Int(row.product)]}
+          class.mistake={is_mistake(@texts[Int(row.product)])}
+          value={edit @texts[Int(row.product)]}
         />
       }
     }
@@ -92,3 +96,9 @@ view QuoteTable(edit quotes: List<Quote?>) {
 fn quote_in(prices: Prices, product: Product) -> Quote? {
   prices.quotes.get(product).map(price => Quote { price })
 }
+
+fn text_in(prices: Prices, product: Product) -> Text {
+  if quote_in(prices, product) is some(quote) { "{quote}" } else { "" }
+}
+
+fn is_edit(text: Str, saved: Quote?) -> Bool { is_mistake(text) or Quote.read(text) != saved }

@@ -112,3 +112,22 @@ test "a mistake stays in its field when another tab saves that very quote" {
     expect tab.texts(css("#spending-quill small, #spending-reel small")) == ["$70", "$300"]
   }
 }
+
+test "another tab's quote for a different product leaves an entry as it's written" {
+  set_time_limit(120s)
+  first = open_example()
+  apply_quote(first, "Quill", "75")
+  first.click("Edit 1 quote")
+  first.type("Quote for Quill", "$75.00")
+  apply_quote(open_tab("/"), "Reel", "300")
+  expect (first.value("Quote for Quill"), first.value("Quote for Reel")) == ("$75.00", "300")
+}
+
+test "a mistake is marked as it's typed, and a blank isn't one" {
+  tab = open_example()
+  tab.click("Try a quote")
+  for (text, marked) in [("12.50", 1), (" ", 0), ("$", 1), ("$12", 0)] {
+    tab.type("Quote for Quill", text)
+    expect tab.count(css("input.mistake")) == marked
+  }
+}
