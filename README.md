@@ -38,7 +38,7 @@ These are proved of the advice for any one machine, before any seat moves, with 
 
 These are proved of the plan with its moves, for any office, in [plan.stet](site/src/rules/plan.stet) and [moves.stet](site/src/rules/moves.stet). With "Move spare seats" off, each machine's steps are exactly its advice's. With it on, **these rules hold if the whole office's plan is followed.** A selection's download may move a seat from a machine outside it, and has none of that machine's rows, so the second rule is for whoever follows only a part.
 - **Every reporting machine has a license on every day for all that it uses.** A seat leaves only when the seats that its machine keeps, or has bought or received by then, can stand in for it.
-- **No move takes away an application that its giver uses, if the giver has the seats that it renews and those under "Only after".** Both sides of a move name the same seats there. They're exactly the giver's purchases and received seats, up to that day, that include such an application which no renewed seat does. Writing them in the sheets and the download is only tested.
+- **No move takes away an application that its giver uses, if the giver has the seats that it renews and those under "Only after".** Both sides of a move name the same seats there. They're exactly the ones that "How seats move" describes, below. Writing them in the sheets and the download, and that no other step has any, is only tested.
 - **No seat is on two machines at once, or is canceled once it has moved.** Each seat that leaves arrives once, on that day, at the workstation that's named. On every day, the office's machines have exactly as many seats of each product as are paid for. Each seat that a machine holds is renewed, canceled or no longer paid for by it, once and on its renewal day.
 - **With moves on, nothing is bought while a seat of that product is spare,** even one that moves later. Only a machine that reported today has spare seats.
 - **A move changes no machine's yearly saving,** and neither of its yearly bills. By any day, each machine has saved at least as much as it would have without moves.

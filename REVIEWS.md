@@ -52,3 +52,8 @@ The owner has already answered two of the first review's questions, in the ticke
 ### Small things, not counted as bugs
 - The table of renewals doesn't explain a payment that a move put off. Select Unlicensed, and August 1 saves −$600 with a dash under each of Cancel, Buy and Move. Only the sheets and the download show the four Flowline seats behind it.
 - The slider gives a screen reader the positions 0 to 12, and not days. The range "Last used 1–30 days ago" is given as 1 and 5.
+
+## What became of these
+The ticket that 57f8c6b added settled most of what was still open.
+- **Fixed:** the first review's question 1 and the overwritten quote, and the second's questions 1 and 2 and the unexplained payments.
+- **Staying as they are:** the first review's questions 2 and 4, and the second's question 3.
