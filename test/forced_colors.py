@@ -29,7 +29,6 @@ def brush(tab, first, last):
         box = tab.run(f"all('.band small', '{label}')[0].getBoundingClientRect().toJSON()")
         tab.send("Input.dispatchMouseEvent", type=kind, button="left", clickCount=1,
                  x=box["x"] + box["width"] / 2, y=box["y"])
-    tab.wait_for(".brushed")
 
 
 def check_marketing(tab, scheme):
@@ -96,7 +95,7 @@ with open_site(os.environ["SITE"]) as tab:
     tab.resize(1400, 3000)
     click(tab, ".choice", "Marketing")
     brush(tab, "91–", "Never")
-    assert tab.run("all('.filter-chip').map(it => it.textContent)") == ["Unused for 91+ days", "Marketing"]
+    tab.wait_for("[aria-label='Remove Unused for 91+ days'] + [aria-label='Remove Marketing']")
     check_both_themes(tab, check_marketing)
     check_both_themes(tab)
 
