@@ -1,4 +1,4 @@
-import test_tabs { css }
+import test_tabs { css, open_tab }
 import ../helpers { choose, choose_period, open_example, status }
 
 with test_tabs
@@ -32,4 +32,20 @@ test "a click selects a combination's machines, and another lets them go" {
   expect tab.count(css("#combinations button")) == 5
   tab.click(css(pair))
   expect status(tab).starts_with("7 of 7")
+}
+
+test "a machine that uses nothing has a row of its own, and cancels its only seat" {
+  set_time_limit(120s)
+  tab = open_tab("/")
+  tab.click("Invent another")
+  row = css("#combinations button:has([aria-label='Nothing'])")
+  expect tab.texts(row) == ["1 No seats $0"]
+  tab.click(row)
+  expect tab.texts(css(".filter-chip")) == ["Uses nothing"]
+  expect tab.texts(css("#workstations tbody button")) == ["SAL-38"]
+  tab.click("SAL-38")
+  expect tab.texts(css(".recommendation b")) == ["Trim: saves $180 a year."]
+  expect tab.texts(css("dialog dd")) == ["Office Suite, $180", "No seats, $0"]
+  expect tab.texts(css("#steps li"))
+    == ["Apr 1, 2027 Cancel Office Suite Quill, Tally, Podium $180"]
 }

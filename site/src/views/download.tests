@@ -183,3 +183,15 @@ test "no two mixes of settings and selection download under one name" {
 
   expect Set.of(names).size == 23
 }
+
+test "a selection with both machines of a move has its condition on just those two rows" {
+  tab = open_example()
+  apply_quote(tab, "All Access", "200")
+  choose(tab, "Sales")
+  choose(tab, "Engineering")
+  rows = downloaded_rows(tab)
+  expect tab.downloads()[0].name == "seat-plan-2027-03-01-90-days-quotes-3-of-7.csv"
+  expect (rows.size, rows.count(cells => cells[8] != "")) == (7, 2)
+  expect only_after(rows, "Move from ENG-01,Quill,SAL-02") == ["ENG-01 has All Access"]
+  expect only_after(rows, "Move to SAL-02,Quill,ENG-01") == ["ENG-01 has All Access"]
+}

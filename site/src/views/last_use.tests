@@ -90,3 +90,14 @@ test "a finger brushes too" {
   tab.finger_up()
   expect chips(tab) == ["Unused for 91+ days"]
 }
+
+test "a brush across the whole histogram leaves out only the unknown machine" {
+  set_time_limit(120s)
+  tab = open_example()
+  brush(tab, 0, 11)
+  expect chips(tab) == ["Any known last use"]
+  expect status(tab) == "6 of 7 workstations · saves $1,040 a year"
+  expect tab.texts(css("#workstations tbody button")).sorted()
+    == ["DES-01", "ENG-01", "FIN-01", "FIN-02", "SAL-01", "SAL-02"]
+  expect tab.texts(css("#figures dd")) == ["$2,470", "$1,430", "$0"]
+}

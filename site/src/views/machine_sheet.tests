@@ -218,3 +218,12 @@ test "an open sheet follows the minimum in another tab" {
   choose_minimum(open_tab("/"), "$25")
   expect first.texts(css(".recommendation p")) == ["{left_as_it_is} $20 a year."]
 }
+
+test "an unlicensed machine buys a seat today for a launch on the period's first day" {
+  tab = open_example()
+  tab.click("ENG-01")
+  expect tab.texts(css(".recommendation b")) == ["Unlicensed: costs $150 more a year."]
+  expect tab.texts(css("dialog dd")) == ["Quill, $90", "Quill + Flowline, $240"]
+  expect tab.texts(css("#launches li")) == ["Quill 6 days ago", "Flowline 90 days ago"]
+  expect tab.texts(css("#steps li")) == ["Today Buy Flowline −$150", "Jun 1, 2027 Renew Quill $0"]
+}

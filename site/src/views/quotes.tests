@@ -131,3 +131,15 @@ test "a mistake is marked as it's typed, and a blank isn't one" {
     expect tab.count(css("input.mistake")) == marked
   }
 }
+
+test "blanking a field takes its quote away, and leaves the others" {
+  tab = open_example()
+  apply_quote(tab, "Quill", "75")
+  apply_quote(tab, "Reel", "300")
+  expect tab.is_visible("Edit 2 quotes")
+  apply_quote(tab, "Quill", "")
+  expect tab.is_visible("Edit 1 quote")
+  expect headline(tab) == "Stop paying $1,040 a year"
+  expect tab.texts(css("#quotes-worth"))
+    == ["With your quotes, the recommended bill is the same as at list prices."]
+}

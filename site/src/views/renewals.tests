@@ -1,5 +1,5 @@
 import test_tabs { BrowserTab, css, open_tab }
-import ../helpers { apply_quote, choose, open_example, toggle_moves }
+import ../helpers { apply_quote, choose, open_example, status, toggle_moves }
 
 with test_tabs
 
@@ -163,4 +163,25 @@ test "the payments fit a phone, and leave the savings in view on wider screens" 
       expect not tab.overflows_horizontally(css("#renewals table"))
     }
   }
+}
+
+test "sorting by saving leaves each date its running total, and the staircase in date order" {
+  set_time_limit(120s)
+  tab = open_example()
+  tab.click(css("#renewals th button", text: "Saving"))
+  dates = tab.texts(css("#renewals tbody tr > :first-child"))
+  expect dates[..3] == ["Today", "Jun 1, 2027", "Apr 1, 2027"] and dates.last() == "May 1, 2027"
+  expect cells(tab, "Jun 1, 2027", ["Saved so far"]) == ["$580"]
+  expect cells(tab, "May 1, 2027", ["Saved so far"]) == ["$670"]
+  expect tab.texts(css(".stair")) == ["−$150", "−$150", "$670", "$580", "$690", "$800", "$1,040"]
+}
+
+test "a move between two selected machines is counted once, and changes no payment" {
+  tab = open_example()
+  apply_quote(tab, "All Access", "200")
+  choose(tab, "Sales")
+  choose(tab, "Engineering")
+  expect status(tab) == "3 of 7 workstations · costs $80 more a year"
+  expect cells(tab, "May 1, 2027", ["Move"]) == ["1 Quill"]
+  expect cells(tab, "Jun 1, 2027", ["Move", "Saving"]) == ["–", "$0"]
 }
