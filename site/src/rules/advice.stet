@@ -1,7 +1,7 @@
 // The recommendation for one machine. The brief's three rules are claimed here, on `advise`.
 import ./catalog { App, Prices, Product, includes }
 import ./cover {
-  cheapest_cover, cheapest_has_no_spare, cost, covers, has_no_spare, no_tie_buys_less,
+  cheapest_cover, cheapest_needs_every_product, cost, covers, needs_every_product, no_tie_buys_less,
   nothing_is_cheaper, tie_is_what_is_held,
 }
 import ./machine { DaysAgo, DaysAhead, Machine }
@@ -86,7 +86,7 @@ pub fn advise(
   claim covers(result.cheapest, result.used)
     and result.cheapest_cost == cost(result.cheapest, prices)
   claim is_silent or nothing_is_cheaper(result.cheapest, result.used, prices)
-  claim is_silent or has_no_spare(result.cheapest, result.used)
+  claim is_silent or needs_every_product(result.cheapest, result.used)
 
   // Of the covers that tie for cheapest, it's one that needs the least spent on new seats, and a
   // product that's held is never bought again.
@@ -165,7 +165,7 @@ pub fn advise(
   cheapest = cheapest_cover(used, prices, held: held)
   verdict = judge(held, cheapest, used, prices, minimum)
   cover = if verdict == :keep { held } else { cheapest }
-  proof cheapest_has_no_spare(cheapest, used, prices)
+  proof cheapest_needs_every_product(cheapest, used, prices)
   prove if verdict == :keep and cost(held, prices) <= cost(cheapest, prices) {
     is_permutation(held, cheapest)
   } by {

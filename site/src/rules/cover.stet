@@ -22,16 +22,16 @@ pub spec fn is_only_source(product: Product, app: App, products: [Product]) -> B
 }
 
 // No product could be dropped, since each is there once and has an application to itself.
-pub spec fn has_no_spare(cover: [Product], apps: [App]) -> Bool {
+pub spec fn needs_every_product(cover: [Product], apps: [App]) -> Bool {
   every product in cover {
     cover.count_of(product) == 1 and any app in apps { is_only_source(product, app, cover) }
   }
 }
 
-// Nothing is free, so dropping a spare product would give a cheaper cover.
-pub proof fn cheapest_has_no_spare(cover: List<Product>, apps: [App], prices: Prices) {
+// Nothing is free, so dropping a needless product would give a cheaper cover.
+pub proof fn cheapest_needs_every_product(cover: List<Product>, apps: [App], prices: Prices) {
   require covers(cover, apps) and nothing_is_cheaper(cover, apps, prices)
-  claim has_no_spare(cover, apps)
+  claim needs_every_product(cover, apps)
 
   prove every at in 0..cover.size { not covers(cover.without(at), apps) }
 }
@@ -66,10 +66,10 @@ pub proof fn tie_is_what_is_held(
   require covers(held, apps) and cost(held, prices) <= cost(cover, prices)
   claim is_permutation(held, cover)
 
-  cheapest_has_no_spare(cover, apps, prices)
-  cheapest_has_no_spare(held, apps, prices)
+  cheapest_needs_every_product(cover, apps, prices)
+  cheapest_needs_every_product(held, apps, prices)
 
-  // The tie went to what's held, and a held seat that the cover left out would be spare.
+  // The tie went to what's held, and a held seat that the cover left out would be needless.
   prove every product in cover { held.has(product) }
   prove every product in held { cover.has(product) }
 }

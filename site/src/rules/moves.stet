@@ -79,7 +79,7 @@ pub fn with_moves(fleet: [Advice]) -> List<Plan> {
 }
 
 spec fn nothing_is_spare(plans: [Plan], product: Product, day: Int) -> Bool {
-  every plan in plans { not plan.has_spare(product, day) }
+  every plan in plans { not plan.has_spare_seat(product, day) }
 }
 
 spec fn moves_match(plans: [Plan]) -> Bool {

@@ -99,7 +99,7 @@ test "of several spare seats, the first name's moves, even if another's lapses s
     == "- - S -"
 }
 
-test "a bundle doesn't stand in for one of its applications" {
+test "a spare bundle doesn't move in place of one of its applications" {
   expect givers([machine("A", [(:studio_suite, 50)], []), machine("B", [], [:reel])]) == "- -"
 }
 

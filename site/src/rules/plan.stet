@@ -24,7 +24,9 @@ pub type Plan { pub readonly advice: Advice, pub readonly steps: List<Step> }
       or step.action == :buy
       or (step.action == :cancel and @advice.machine.last_report == 0)
   }
-  claim every step in @steps { @advice.steps.has(step) or stands_in(step, @advice) }
+  claim every step in @steps {
+    @advice.steps.has(step) or is_move_for_advised_step(step, @advice)
+  }
   // A seat leaves only when its machine can do without it.
   claim every step in @steps {
     if step.action is :move_to(_) and not @advice.steps.has(step) {
@@ -37,7 +39,7 @@ pub type Plan { pub readonly advice: Advice, pub readonly steps: List<Step> }
       names_enough(step, @steps, @advice.used)
     }
   }
-  // It names just the new seats that stand in for the one that leaves.
+  // It names just the new seats that replace the one that leaves.
   claim every step in @steps {
     if step.action is :move_to(_) and not @advice.steps.has(step) {
       every product: Product {
@@ -87,8 +89,8 @@ spec fn decisions(steps: [Step], seat: Seat) -> Int {
   )
 }
 
-// Whether the step is part of a move, in place of one that was advised for that very product.
-spec fn stands_in(step: Step, advice: Advice) -> Bool {
+// Whether the step is part of a move, in place of a step that was advised for that very product.
+spec fn is_move_for_advised_step(step: Step, advice: Advice) -> Bool {
   any advised in advice.steps {
     may_give = advised.action == :cancel and advice.machine.last_report == 0
     advised.product == step.product and advised.price == step.price and match step.action {
@@ -101,19 +103,21 @@ spec fn stands_in(step: Step, advice: Advice) -> Bool {
   }
 }
 
-spec fn is_for_keeps(step: Step, day: Int) -> Bool {
+spec fn is_lasting_seat(step: Step, day: Int) -> Bool {
   step.action == :renew or (step.action is :buy | :move_from(_) and step.day <= day)
 }
 
-spec fn is_kept(steps: [Step], app: App, day: Int) -> Bool {
-  any step in steps { includes(step.product, app) and is_for_keeps(step, day) }
+spec fn has_lasting_seat_for(steps: [Step], app: App, day: Int) -> Bool {
+  any step in steps { includes(step.product, app) and is_lasting_seat(step, day) }
 }
 
 pub spec fn can_do_without(steps: [Step], used: [App], product: Product, day: Int) -> Bool {
-  every app in used { not includes(product, app) or is_kept(steps, app, day) }
+  every app in used {
+    not includes(product, app) or has_lasting_seat_for(steps, app, day)
+  }
 }
 
-spec fn is_renewed(steps: [Step], app: App) -> Bool {
+spec fn has_renewed_seat_for(steps: [Step], app: App) -> Bool {
   any step in steps { step.action == :renew and includes(step.product, app) }
 }
 
@@ -121,7 +125,7 @@ spec fn is_renewed(steps: [Step], app: App) -> Bool {
 spec fn names_enough(move: Step, steps: [Step], used: [App]) -> Bool {
   every app in used {
     not includes(move.product, app)
-      or is_renewed(steps, app)
+      or has_renewed_seat_for(steps, app)
       or any product in move.only_after { includes(product, app) }
   }
 }
@@ -133,7 +137,7 @@ spec fn replaces(new: Product, moved: Product, day: Int, steps: [Step], used: [A
     step.product == new and step.action is :buy | :move_from(_) and step.day <= day
   })
     and any app in used {
-      includes(moved, app) and includes(new, app) and not is_renewed(steps, app)
+      includes(moved, app) and includes(new, app) and not has_renewed_seat_for(steps, app)
     }
 }
 
@@ -142,7 +146,7 @@ spec fn is_on_offer(step: Step, day: Int) -> Bool {
   (step.action == :cancel and day <= step.day) or (step.action is :move_to(_) and day < step.day)
 }
 
-pub spec fn Plan.has_spare(self, product: Product, day: Int) -> Bool {
+pub spec fn Plan.has_spare_seat(self, product: Product, day: Int) -> Bool {
   @advice.machine.last_report == 0
     and can_do_without(@steps, @advice.used, product, day)
     and any step in @steps { step.product == product and is_on_offer(step, day) }
@@ -209,12 +213,16 @@ pub fn Plan.spare_seat(self, product: Product, day: DaysAhead) -> Int? {
 
   if @advice.machine.last_report > 0 { return none }
   at = try @steps.find_where(it => it.action == :cancel and it.product == product and day <= it.day)
-  if @advice.used.all(app => not includes(product, app) or @keeps(app, day)) { at } else { none }
+  if @advice.used.all(app => not includes(product, app) or @has_lasting_seat_for(app, day)) {
+    at
+  } else {
+    none
+  }
 }
 
 // Whether the application is in a seat that the machine has on that day, and will go on having.
-fn Plan.keeps(self, app: App, day: DaysAhead) -> Bool {
-  claim result == is_kept(@steps, app, day)
+fn Plan.has_lasting_seat_for(self, app: App, day: DaysAhead) -> Bool {
+  claim result == has_lasting_seat_for(@steps, app, day)
 
   @steps.any(
     step => includes(step.product, app) and match step.action {
@@ -270,7 +278,7 @@ pub fn Plan.give(edit self, at: Int, receiver: Str, day: DaysAhead) {
     }
   }
 
-  claim has_no_new_spare(old self, self)
+  claim has_no_new_spare_seat(old self, self)
 
   canceled = @steps[at]
   only_after = @replacements(canceled.product, day)
@@ -302,7 +310,7 @@ pub fn Plan.receive(edit self, at: Int, giver: Str, renewal: DaysAhead, only_aft
     }
   }
 
-  claim has_no_new_spare(old self, self)
+  claim has_no_new_spare_seat(old self, self)
 
   bought = copy @steps[at]
   @steps[at] = Step { ..bought, action: :move_from(giver), only_after }
@@ -313,10 +321,10 @@ spec fn one_if(is_true: Bool) -> Int {
   if is_true { 1 } else { 0 }
 }
 
-spec fn has_no_new_spare(earlier: Plan, later: Plan) -> Bool {
+spec fn has_no_new_spare_seat(earlier: Plan, later: Plan) -> Bool {
   every product: Product {
     every day: DaysAhead {
-      if later.has_spare(product, day) { earlier.has_spare(product, day) }
+      if later.has_spare_seat(product, day) { earlier.has_spare_seat(product, day) }
     }
   }
 }

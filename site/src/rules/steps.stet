@@ -1,6 +1,6 @@
 // Turns a cover into dated steps: which seats to renew or cancel, and when to buy the new ones.
 import ./catalog { App, Price, Prices, Product, includes }
-import ./cover { cost, covers, has_no_spare, is_only_source, left_out }
+import ./cover { cost, covers, needs_every_product, is_only_source, left_out }
 import ./machine { DaysAhead, Seat, seats_of }
 
 // When a seat moves, `move_to` and `stop_paying` take the place of its cancellation, and
@@ -128,12 +128,12 @@ pub fn steps_to(cover: [Product], seats: [Seat], used: [App], prices: Prices) ->
     every day: DaysAhead { is_licensed(result, app, day) }
   }
 
-  claim if has_no_spare(cover, used) {
+  claim if needs_every_product(cover, used) {
     every step in result { step.action != :buy or is_needed(step, result, used) }
   }
 
   (renewals, missing) = decide_renewals(cover, seats, prices)
-  prove if has_no_spare(cover, used) { each_has_its_own_app(missing, renewals, used) } by {
+  prove if needs_every_product(cover, used) { each_has_its_own_app(missing, renewals, used) } by {
     prove every product in missing { cover.has(product) and missing.count_of(product) == 1 }
     prove every step in renewals {
       if step.action != :cancel { cover.has(step.product) and not missing.has(step.product) }
@@ -234,7 +234,9 @@ fn plan_purchases(missing: [Product], renewals: [Step], used: [App], prices: Pri
     prove every step in others { is_needed(step, renewals + ([bought] + others), used) }
 
     // The first has an application to itself, which lapses sooner or later.
-    prove any app in used { includes(first, app) and not keeps(renewals + others, app) }
+    prove any app in used {
+      includes(first, app) and not is_licensed_at_end(renewals + others, app)
+    }
   }
 
   [bought] + others
@@ -243,13 +245,13 @@ fn plan_purchases(missing: [Product], renewals: [Step], used: [App], prices: Pri
 spec fn each_has_its_own_app(missing: [Product], renewals: [Step], used: [App]) -> Bool {
   every product in missing {
     missing.count_of(product) == 1 and any app in used {
-      is_only_source(product, app, missing) and not keeps(renewals, app)
+      is_only_source(product, app, missing) and not is_licensed_at_end(renewals, app)
     }
   }
 }
 
 // Whether a seat that includes the application is left, once every step has been taken.
-spec fn keeps(steps: [Step], app: App) -> Bool {
+spec fn is_licensed_at_end(steps: [Step], app: App) -> Bool {
   any step in steps { step.action != :cancel and includes(step.product, app) }
 }
 
@@ -271,7 +273,9 @@ fn purchase(product: Product, others: [Step], used: [App], prices: Prices) -> St
     }
   }
 
-  claim if any app in used { includes(product, app) and not keeps(others, app) } {
+  claim if any app in used {
+    includes(product, app) and not is_licensed_at_end(others, app)
+  } {
     any app in used {
       includes(product, app) and not is_licensed(others, app, result.day)
     }
@@ -288,7 +292,11 @@ fn lapse_day(app: App, steps: [Step]) -> DaysAhead? {
   }
 
   claim if has_no_moves(steps) {
-    if result is some(lapse) { not is_licensed(steps, app, lapse) } else { keeps(steps, app) }
+    if result is some(lapse) {
+      not is_licensed(steps, app, lapse)
+    } else {
+      is_licensed_at_end(steps, app)
+    }
   }
 
   sources = steps.filter(step => includes(step.product, app))
