@@ -3,7 +3,7 @@ import ./advice { Advice }
 import ./catalog { Product }
 import ./machine { DaysAhead }
 import ./plan { Move, Plan }
-import ./steps { Step, has_no_moves }
+import ./steps { Step }
 
 pub fn without_moves(fleet: [Advice]) -> List<Plan> {
   claim result.size == fleet.size
@@ -16,7 +16,6 @@ pub fn without_moves(fleet: [Advice]) -> List<Plan> {
 data Place { plan: Int, step: Int }
 
 pub fn with_moves(fleet: [Advice]) -> List<Plan> {
-  require fleet.all(advice => has_no_moves(advice.steps))
   claim result.size == fleet.size and every at, plan in result { plan.advice == fleet[at] }
 
   // Nothing is bought while a seat of that product is spare.

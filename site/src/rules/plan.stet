@@ -2,9 +2,11 @@
 import ./advice { Advice, MinimumSaving, advise }
 import ./catalog { App, Prices, Product, includes }
 import ./machine { DaysAgo, DaysAhead, Machine, Seat }
-import ./steps { Step, is_in_force, is_licensed, saved_by, saves_only_at_renewal }
+import ./steps { Step, has_no_moves, is_in_force, is_licensed, saved_by, saves_only_at_renewal }
 
 pub type Plan { pub readonly advice: Advice, pub readonly steps: List<Step> }
+  // Advice is for one machine alone, so each move here is one that the plan made.
+  claim has_no_moves(@advice.steps)
   // Nobody loses an application that they use, even for a day.
   claim every app in @advice.used {
     every day: DaysAhead {
@@ -29,19 +31,15 @@ pub type Plan { pub readonly advice: Advice, pub readonly steps: List<Step> }
   }
   // A seat leaves only when its machine can do without it.
   claim every step in @steps {
-    if step.action is :move_to(_) and not @advice.steps.has(step) {
-      can_do_without(@steps, @advice.used, step.product, step.day)
-    }
+    if step.action is :move_to(_) { can_do_without(@steps, @advice.used, step.product, step.day) }
   }
   // A move is safe by itself, even for someone who sees none of its giver's other steps.
   claim every step in @steps {
-    if step.action is :move_to(_) and not @advice.steps.has(step) {
-      names_enough(step, @steps, @advice.used)
-    }
+    if step.action is :move_to(_) { names_enough(step, @steps, @advice.used) }
   }
   // It names just the new seats that replace the one that leaves.
   claim every step in @steps {
-    if step.action is :move_to(_) and not @advice.steps.has(step) {
+    if step.action is :move_to(_) {
       every product: Product {
         step.only_after.has(product)
           == replaces(product, step.product, step.day, @steps, @advice.used)
@@ -201,7 +199,11 @@ pub spec fn Plan.receives(self, move: Move) -> Int {
   @steps.count(it => it.action == :move_from(move.giver) and move.is_like(it))
 }
 
-pub fn Plan.new(advice: Advice) -> Plan { Plan { advice, steps: advice.steps } }
+pub fn Plan.new(advice: Advice) -> Plan {
+  require has_no_moves(advice.steps)
+
+  Plan { advice, steps: advice.steps }
+}
 
 // The position of the step that cancels such a seat, if the machine has one to spare on that day.
 pub fn Plan.spare_seat(self, product: Product, day: DaysAhead) -> Int? {
