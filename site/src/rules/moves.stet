@@ -2,7 +2,9 @@
 import ./advice { Advice }
 import ./catalog { Product }
 import ./machine { DaysAhead }
-import ./plan { Move, Plan }
+import ./plan { Plan }
+import ./seat_counts { Move, seats_given, seats_in_use, seats_paid_for, seats_received }
+import ./spare { has_spare_seat, may_give }
 import ./steps { Step }
 
 pub fn without_moves(fleet: [Advice]) -> List<Plan> {
@@ -78,19 +80,20 @@ pub fn with_moves(fleet: [Advice]) -> List<Plan> {
 }
 
 spec fn nothing_is_spare(plans: [Plan], product: Product, day: Int) -> Bool {
-  every plan in plans { not plan.has_spare_seat(product, day) }
+  every plan in plans { not has_spare_seat(plan, product, day) }
 }
 
 spec fn moves_match(plans: [Plan]) -> Bool {
   every move: Move {
-    plans.sum(plan => plan.gives(move)) == plans.sum(plan => plan.receives(move))
+    plans.sum(plan => seats_given(plan, move)) == plans.sum(plan => seats_received(plan, move))
   }
 }
 
 spec fn each_seat_is_paid_for(plans: [Plan]) -> Bool {
   every product: Product {
     every day: DaysAhead {
-      plans.sum(plan => plan.in_use(product, day)) == plans.sum(plan => plan.paid_for(product, day))
+      plans.sum(plan => seats_in_use(plan, product, day))
+        == plans.sum(plan => seats_paid_for(plan, product, day))
     }
   }
 }
@@ -115,7 +118,7 @@ spec fn step_at(plans: [Plan], place: Place) -> Step {
 
 fn make_move(edit plans: List<Plan>, seat: Place, purchase: Place) {
   proved require is_purchase(plans, purchase) and 0 <= seat.plan < plans.size
-  proved require plans[seat.plan].may_give(seat.step, step_at(plans, purchase).day)
+  proved require may_give(plans[seat.plan], seat.step, step_at(plans, purchase).day)
   proved require step_at(plans, seat).product == step_at(plans, purchase).product
   claim plans.size == (old plans).size
     and every at, plan in plans { plan.advice == (old plans)[at].advice }
@@ -164,26 +167,28 @@ proof fn totals_follow(plans: [Plan], at: Int, changed: Plan) {
 
   spec after = plans.with_item_at(at, changed)
   claim every move: Move {
-    after.sum(it => it.gives(move)) - plans.sum(it => it.gives(move))
-      == changed.gives(move) - plans[at].gives(move)
+    after.sum(it => seats_given(it, move)) - plans.sum(it => seats_given(it, move))
+      == seats_given(changed, move) - seats_given(plans[at], move)
   }
 
   claim every move: Move {
-    after.sum(it => it.receives(move)) - plans.sum(it => it.receives(move))
-      == changed.receives(move) - plans[at].receives(move)
+    after.sum(it => seats_received(it, move)) - plans.sum(it => seats_received(it, move))
+      == seats_received(changed, move) - seats_received(plans[at], move)
   }
 
   claim every product: Product {
     every day: DaysAhead {
-      after.sum(it => it.in_use(product, day)) - plans.sum(it => it.in_use(product, day))
-        == changed.in_use(product, day) - plans[at].in_use(product, day)
+      after.sum(it => seats_in_use(it, product, day))
+          - plans.sum(it => seats_in_use(it, product, day))
+        == seats_in_use(changed, product, day) - seats_in_use(plans[at], product, day)
     }
   }
 
   claim every product: Product {
     every day: DaysAhead {
-      after.sum(it => it.paid_for(product, day)) - plans.sum(it => it.paid_for(product, day))
-        == changed.paid_for(product, day) - plans[at].paid_for(product, day)
+      after.sum(it => seats_paid_for(it, product, day))
+          - plans.sum(it => seats_paid_for(it, product, day))
+        == seats_paid_for(changed, product, day) - seats_paid_for(plans[at], product, day)
     }
   }
 }
@@ -227,11 +232,11 @@ fn purchases_in_order(fleet: [Advice]) -> List<Place> {
 fn first_spare(plans: [Plan], product: Product, day: DaysAhead) -> Place? {
   claim if result is some(seat) {
     0 <= seat.plan < plans.size
-      and plans[seat.plan].may_give(seat.step, day)
+      and may_give(plans[seat.plan], seat.step, day)
       and plans[seat.plan].steps[seat.step].product == product
   } else {
     every plan in plans {
-      every at, step in plan.steps { step.product != product or not plan.may_give(at, day) }
+      every at, step in plan.steps { step.product != product or not may_give(plan, at, day) }
     }
   }
 
