@@ -1,4 +1,5 @@
-import test_tabs { BrowserTab, css, open_tab }
+import csv
+import test_tabs { BrowserTab, css, open_tab, wait }
 
 // Opens the seven machines of offices/example.stet, whose figures the tests work out by hand.
 pub fn open_example() -> BrowserTab {
@@ -29,3 +30,48 @@ pub fn headline(tab: BrowserTab) -> Text { tab.texts(css("#total")).join("") }
 pub fn choose(tab: BrowserTab, label: Str) { tab.click(css(".choice b", text: label)) }
 
 pub fn status(tab: BrowserTab) -> Text { tab.texts(css("#selection p")).join("") }
+
+pub data Download { file_name: Text, rows: List<DownloadRow> }
+
+// `line` has all of the row's cells, with commas between them.
+pub data DownloadRow {
+  line: Text,
+  date: Text,
+  action: Text,
+  product: Text,
+  workstation: Text,
+  saving: Int,
+  last_report: Text,
+  only_after: Text,
+}
+
+pub fn Download.lines(self) -> List<Text> { @rows.map(row => row.line) }
+
+// Downloads the plan, and checks that it has the usual headings and a cell under each.
+pub fn download(tab: BrowserTab) -> Download {
+  wait(2s)  // Chromium allows only ten downloads in a burst.
+  earlier = tab.downloads().size
+  tab.click("Download the plan")
+  file = tab.downloads().get(earlier) else panic("nothing was downloaded")
+  rows = csv.rows(file.text(), ',')
+  expect rows[0] == [
+    "Date", "Action", "Product", "Workstation", "Owner", "Department", "Saving (USD)",
+    "Last report", "Only after",
+  ]
+  Download { file_name: file.name, rows: rows[1..].map(cells => download_row(cells)) }
+}
+
+fn download_row(cells: [Text]) -> DownloadRow {
+  [date, action, product, workstation, _, _, saving, last_report, only_after] = cells
+    else panic("the row doesn't have nine cells")
+  DownloadRow {
+    line: cells.join(","),
+    date,
+    action,
+    product,
+    workstation,
+    saving: saving.to_int() else panic("the saving isn't a number"),
+    last_report,
+    only_after,
+  }
+}

@@ -1,8 +1,8 @@
 // The smallest saving worth a change, as the whole page follows it.
-import csv
 import test_tabs { BrowserTab, css, open_tab }
 import ./helpers {
-  apply_quote, choose, choose_minimum, choose_period, headline, open_example, toggle_moves,
+  apply_quote, choose, choose_minimum, choose_period, download, headline, open_example,
+  toggle_moves,
 }
 
 with test_tabs
@@ -18,13 +18,6 @@ fn chosen_minimum(tab: BrowserTab) -> Text {
   tab.texts(css("#minimums [aria-pressed=true]")).join(", ")
 }
 
-// The workstation in each row of the download.
-fn downloaded_names(tab: BrowserTab) -> List<Text> {
-  earlier = tab.downloads().size
-  tab.click("Download the plan")
-  csv.rows(tab.downloads()[earlier].text(), ',')[1..].map(cells => cells[3])
-}
-
 fn listed(tab: BrowserTab, name: Str) -> Text {
   tab.texts(css("#workstations tbody tr")).filter(row => row.starts_with(name)).join(", ")
 }
@@ -32,13 +25,13 @@ fn listed(tab: BrowserTab, name: Str) -> Text {
 test "a minimum takes a small change out of the summary, the periods and the download" {
   tab = example_at_60_days("Any")
   expect headline(tab) == "Stop paying $1,190 a year"
-  expect downloaded_names(tab).size == 9
+  expect download(tab).rows.size == 9
   choose_minimum(tab, "$25")
   expect headline(tab) == "Stop paying $1,170 a year"
   expect tab.texts(css("#figures dd")) == ["$3,060", "$1,890", "$590"]
   expect tab.texts(css("#periods small")) == ["$1,390", "$1,170", "$1,020", "$670", "$350"]
-  names = downloaded_names(tab)
-  expect names.size == 6 and not names.has("FIN-01")
+  rows = download(tab).rows
+  expect rows.size == 6 and rows.all(row => row.workstation != "FIN-01")
 }
 
 test "an unlicensed machine still gets its seat under the largest minimum" {
@@ -83,7 +76,7 @@ test "a department of the first office follows each minimum" {
   expect tab.texts(css("#departments .legend button"))
     == ["Trim 4", "Switch 9", "Unlicensed 0", "Keep 22", "Unknown 1"]
   toggle_moves(tab)
-  expect downloaded_names(tab).size == 36
+  expect download(tab).rows.size == 36
 }
 
 test "the minimum is Any at first, and is kept after a reload, in other tabs and in another office" {

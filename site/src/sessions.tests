@@ -1,9 +1,8 @@
 // Plays whole sessions on the page, and compares its figures with the plain model after each move.
-import csv
 import test_tabs { BrowserTab, css, open_blank_tab, open_tab, wait }
 import time
 import ./helpers {
-  apply_quote, choose, choose_minimum, choose_period, moves_line, status, toggle_moves,
+  apply_quote, choose, choose_minimum, choose_period, download, moves_line, status, toggle_moves,
 }
 import ./model {
   Plan, Transfer, allowed_plans, chosen_plan, price_of, price_of_all, saving, transfers,
@@ -248,14 +247,12 @@ fn Session.file_name(self, selected: Int) -> Text {
   "{parts.filter_map(part => part).join("-")}.csv"
 }
 
-fn download(tab: BrowserTab, name: Str) -> List<Text> {
-  if tab.is_disabled("Download the plan") { return [] }
-  wait(2s)  // Chromium allows only ten downloads in a burst.
-  earlier = tab.downloads().size
-  tab.click("Download the plan")
-  file = tab.downloads().get(earlier) else panic("nothing was downloaded")
-  expect file.name == name
-  csv.rows(file.text(), ',')[1..].map(cells => cells.join(","))
+fn Session.check_download(self, tab: BrowserTab, moved: [Plan]) {
+  lines = moved.flat_map(plan => @csv_rows(plan)).sorted()
+  expect tab.is_disabled("Download the plan") == lines.is_empty()
+  if lines.is_empty() { return }
+  file = download(tab)
+  expect (file.file_name, file.lines()) == (@file_name(moved.size), lines)
 }
 
 fn Session.check_summary(self, tab: BrowserTab, selected: [Plan]) {
@@ -391,8 +388,7 @@ fn Session.check(self, tab: BrowserTab) {
 
   // A session that selected nothing would agree with any model.
   expect not selected.is_empty()
-  expect download(tab, @file_name(selected.size))
-    == moved.flat_map(plan => @csv_rows(plan)).sorted()
+  @check_download(tab, moved)
   @check_summary(tab, selected)
   @check_quotes_worth(tab, selected)
   @check_moves_line(tab, made.filter(it => is_selected.has(it.receiver)))
