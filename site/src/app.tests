@@ -1,5 +1,7 @@
 import test_tabs { css, open_tab }
-import ./helpers { choose, choose_period, headline, open_example }
+import ./helpers {
+  apply_quote, choose, choose_period, headline, open_example, open_quotes, type_quote,
+}
 
 with test_tabs
 
@@ -19,9 +21,7 @@ test "the full office is the same after a look at the example, until another is 
 test "the office, the period and the quotes outlast a reload" {
   tab = open_example()
   choose_period(tab, 30)
-  tab.click("Try a quote")
-  tab.type("Quote for Gantry", "300")
-  tab.click("Apply")
+  apply_quote(tab, "Gantry", "300")
   tab.reload()
   expect headline(tab) == "Stop paying $1,470 a year"
 }
@@ -45,9 +45,7 @@ test "a saved quote is used only if it's a price that the form would take" {
   set_time_limit(120s)
   tab = open_tab("/")
   first = headline(tab)
-  tab.click("Try a quote")
-  tab.type("Quote for Gantry", "777")
-  tab.click("Apply")
+  apply_quote(tab, "Gantry", "777")
   saved = tab.stored(:local, "settings") else panic("nothing was saved")
   (quote, is_used) = each((0, false), (1, true), (9_999, true), (10_000, false))
   tab.store(:local, "settings", saved.replace("777", "{quote}"))
@@ -63,9 +61,9 @@ test "the page fits a phone" {
     expect not tab.overflows_horizontally(css(part))
   }
 
-  tab.click("Try a quote")
+  open_quotes(tab)
   expect not tab.overflows_horizontally(css(".prices"))
-  tab.type("Quote for Quill", "12.50")
+  type_quote(tab, "Quill", "12.50")
   tab.click("Apply")
   expect tab.is_visible(css(".field-error")) and not tab.overflows_horizontally(css(".prices"))
 }
@@ -73,8 +71,8 @@ test "the page fits a phone" {
 test "two tabs keep each other's settings" {
   first = open_example()
   second = open_tab("/")
-  first.click("Try a quote")
-  first.type("Quote for Gantry", "300")
+  open_quotes(first)
+  type_quote(first, "Gantry", "300")
   choose_period(second, 30)
   first.click("Apply")
   expect [headline(first), headline(second)].all(text => text == "Stop paying $1,470 a year")

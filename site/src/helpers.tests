@@ -14,10 +14,29 @@ pub fn choose_period(tab: BrowserTab, days: Int) {
 
 pub fn choose_minimum(tab: BrowserTab, label: Str) { tab.click(css("#minimums b", text: label)) }
 
-pub fn apply_quote(tab: BrowserTab, product: Str, text: Str) {
-  tab.click(css("#spending header > button"))
+// The button's label changes with the number of quotes, so it's found by its place.
+const opens_quotes = "#spending header > button"
+
+pub fn quotes_button(tab: BrowserTab) -> Text { tab.texts(css(opens_quotes)).join("") }
+
+pub fn open_quotes(tab: BrowserTab) { tab.click(css(opens_quotes)) }
+
+// These two need the form to be open.
+pub fn type_quote(tab: BrowserTab, product: Str, text: Str) {
   tab.type("Quote for {product}", text)
+}
+
+pub fn quote_text(tab: BrowserTab, product: Str) -> Text { tab.value("Quote for {product}") }
+
+pub fn apply_quote(tab: BrowserTab, product: Str, text: Str) {
+  open_quotes(tab)
+  type_quote(tab, product, text)
   tab.click("Apply")
+}
+
+pub fn use_list_prices(tab: BrowserTab) {
+  open_quotes(tab)
+  tab.click("Use list prices")
 }
 
 pub fn toggle_moves(tab: BrowserTab) { tab.click("Move spare seats") }
@@ -62,8 +81,8 @@ pub fn download(tab: BrowserTab) -> Download {
 }
 
 fn download_row(cells: [Text]) -> DownloadRow {
-  [date, action, product, workstation, _, _, saving, last_report, only_after] = cells
-    else panic("the row doesn't have nine cells")
+  [date, action, product, workstation, _, _, saving, last_report, only_after] =
+    cells else panic("the row doesn't have nine cells")
   DownloadRow {
     line: cells.join(","),
     date,

@@ -1,8 +1,8 @@
 // The smallest saving worth a change, as the whole page follows it.
 import test_tabs { BrowserTab, css, open_tab }
 import ./helpers {
-  apply_quote, choose, choose_minimum, choose_period, download, headline, open_example,
-  toggle_moves,
+  apply_quote, choose, choose_minimum, choose_period, download, headline, open_example, open_quotes,
+  quotes_button, toggle_moves, type_quote,
 }
 
 with test_tabs
@@ -97,8 +97,8 @@ test "the minimum is Any at first, and is kept after a reload, in other tabs and
 test "a quote that was being typed keeps the minimum that another tab chose meanwhile" {
   first = example_at_60_days("Any")
   second = open_tab("/")
-  first.click("Try a quote")
-  first.type("Quote for Office Suite", "176")
+  open_quotes(first)
+  type_quote(first, "Office Suite", "176")
   choose_minimum(second, "$25")
   first.click("Apply")
   for tab in [first, second] {
@@ -114,7 +114,7 @@ test "settings that were saved before there was a minimum have Any, and keep the
   expect chosen_minimum(tab) == "Any"
   expect headline(tab) == "Stop paying $1,470 a year"
   expect tab.texts(css("#periods [aria-pressed=true] b")) == ["30 days"]
-  expect tab.is_visible("Edit 1 quote") and not tab.is_checked("Move spare seats")
+  expect quotes_button(tab) == "Edit 1 quote" and not tab.is_checked("Move spare seats")
 
   choose_minimum(tab, "$25")
   expect tab.stored(:local, "settings")

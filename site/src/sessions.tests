@@ -3,6 +3,7 @@ import test_tabs { BrowserTab, css, open_blank_tab, open_tab, wait }
 import time
 import ./helpers {
   apply_quote, choose, choose_minimum, choose_period, download, moves_line, status, toggle_moves,
+  use_list_prices,
 }
 import ./model {
   Plan, Transfer, allowed_plans, chosen_plan, price_of, price_of_all, saving, transfers,
@@ -60,10 +61,7 @@ fn make_move(tab: BrowserTab, move: Move) {
     :period(days) => choose_period(tab, days)
     :minimum(least) => choose_minimum(tab, least.map(it => money(it)) else "Any")
     :quote(product, price) => apply_quote(tab, product.label, "{price}")
-    :list_prices => {
-      tab.click(css("#spending header > button"))
-      tab.click("Use list prices")
-    }
+    :list_prices => use_list_prices(tab)
     :switch => toggle_moves(tab)
     :invent => tab.click("Invent another")
     :example => tab.click("Small example")

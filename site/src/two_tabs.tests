@@ -1,7 +1,7 @@
 // Two tabs share the saved settings, so either can change them while the other has a dialog open.
 import random
 import test_tabs { BrowserTab, css, open_tab }
-import ./helpers { choose_period, open_example }
+import ./helpers { apply_quote, choose_period, open_example, open_quotes, quote_text, type_quote }
 import ./rules/catalog { Product }
 
 with test_tabs
@@ -26,7 +26,7 @@ fn Person.make_move(edit self, edit rng: random.Rng, edit saved: Quotes) {
       choose_period(@tab, if rng.chance(0.5) { 30 } else { 90 })
     }
 
-    @tab.click(css("#spending header > button"))
+    open_quotes(@tab)
     @has_form_open = true
     return
   }
@@ -35,7 +35,7 @@ fn Person.make_move(edit self, edit rng: random.Rng, edit saved: Quotes) {
     0..=5 => {
       product = quoted[rng.below(quoted.size)]
       @edits[product] = if rng.chance(0.25) { "" } else { "{rng.between(1, 9)}" }
-      @tab.type("Quote for {product.label}", @edits[product])
+      type_quote(@tab, product.label, @edits[product])
     }
     6..=9 => {
       @tab.click("Apply")
@@ -61,7 +61,7 @@ fn Person.check(self, saved: Quotes) {
 
     // The form shows every quote that its buttons could replace.
     if @has_form_open {
-      expect @tab.value("Quote for {product.label}") == (@edits.get(product) else text)
+      expect quote_text(@tab, product.label) == (@edits.get(product) else text)
     }
   }
 }
@@ -96,13 +96,13 @@ fn draw_story(edit rng: random.Rng) -> Story {
 }
 
 fn save_quotes(tab: BrowserTab, texts: [Text]) {
-  tab.click(css("#spending header > button"))
-  for at, product in Product.all { tab.type("Quote for {product.label}", texts[at]) }
+  open_quotes(tab)
+  for at, product in Product.all { type_quote(tab, product.label, texts[at]) }
   tab.click("Apply")
 }
 
 fn fields(tab: BrowserTab) -> List<Text> {
-  Product.all.map(product => tab.value("Quote for {product.label}"))
+  Product.all.map(product => quote_text(tab, product.label))
 }
 
 test "another tab changes only a field that shows what was saved, and each mistake is refused" {
@@ -113,9 +113,9 @@ test "another tab changes only a field that shows what was saved, and each mista
   second = open_tab("/")
   var saved = stories.map(story => story.saved)
   save_quotes(second, saved)
-  first.click(css("#spending header > button"))
+  open_quotes(first)
   for at, product in Product.all {
-    if stories[at].typed is some(text) { first.type("Quote for {product.label}", text) }
+    if stories[at].typed is some(text) { type_quote(first, product.label, text) }
   }
 
   var shown = stories.map(story => story.typed else story.saved)
@@ -141,11 +141,7 @@ type Setting = period | quote | office
 fn change(tab: BrowserTab, setting: Setting, is_undo: Bool) {
   match setting {
     :period => choose_period(tab, if is_undo { 90 } else { 180 })
-    :quote => {
-      tab.click(css("#spending header > button"))
-      tab.type("Quote for Office Suite", if is_undo { "" } else { "999" })
-      tab.click("Apply")
-    }
+    :quote => apply_quote(tab, "Office Suite", if is_undo { "" } else { "999" })
     :office => tab.click(if is_undo { "Small example" } else { "Full office" })
   }
 }

@@ -1,7 +1,7 @@
 // However a price is written, the form takes it as that price, or says why it can't.
 import random
 import test_tabs { css }
-import ./helpers { open_example }
+import ./helpers { open_example, open_quotes, type_quote }
 import ./rules/catalog { Product }
 
 with test_tabs
@@ -26,10 +26,8 @@ test "whole dollars from 1 to 9,999 are saved as that price, in any style" {
   prices = edges + List.filled_by(Product.all.size - edges.size, _ => rng.between(1, 9_999))
 
   tab = open_example()
-  tab.click("Try a quote")
-  for at, product in Product.all {
-    tab.type("Quote for {product.label}", style.write(prices[at]))
-  }
+  open_quotes(tab)
+  for at, product in Product.all { type_quote(tab, product.label, style.write(prices[at])) }
 
   tab.click("Apply")
   expect tab.texts(css("#spending .line small")) == prices.map(price => "${price.with_commas()}")
@@ -49,15 +47,15 @@ test "any other sum is refused in words that give the limits, and nothing is sav
 
   tab = open_example()
   saved = tab.stored(:local, "settings")
-  tab.click("Try a quote")
-  tab.type("Quote for All Access", "800")
+  open_quotes(tab)
+  type_quote(tab, "All Access", "800")
   for mistake in mistakes {
-    field = "Quote for {Product.all[rng.between(1, Product.all.size - 1)].label}"
-    tab.type(field, mistake)
+    product = Product.all[rng.between(1, Product.all.size - 1)]
+    type_quote(tab, product.label, mistake)
     tab.click("Apply")
     expect tab.texts(css("dialog .field-error")) == ["This must be whole dollars, from 1 to 9,999."]
     expect tab.stored(:local, "settings") == saved
-    tab.type(field, "")
+    type_quote(tab, product.label, "")
   }
 }
 
@@ -79,8 +77,8 @@ test "a price may have spaces round it, a plus, leading zeros or another script'
     "١,٢٠٠",
   ]
   tab = open_example()
-  tab.click("Try a quote")
-  for at, product in Product.all { tab.type("Quote for {product.label}", entries[at]) }
+  open_quotes(tab)
+  for at, product in Product.all { type_quote(tab, product.label, entries[at]) }
   tab.click("Apply")
   expect tab.texts(css("#spending .line small"))
     == List<Text>.filled(12, "$75") + ["$1,200", "$1,200"]

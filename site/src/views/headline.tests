@@ -1,5 +1,8 @@
 import test_tabs { BrowserTab, css, open_tab }
-import ../helpers { apply_quote, choose, choose_period, headline, open_example, status }
+import ../helpers {
+  apply_quote, choose, choose_period, headline, open_example, quotes_button, status,
+  use_list_prices,
+}
 
 with test_tabs
 
@@ -36,8 +39,8 @@ test "the summary says what the quotes are worth, for as long as any is saved" {
   expect comparison(tab) == "$87,650. {lead} $440 more than at list prices."
   tab.reload()
   expect comparison(tab) == "$87,650. {lead} $440 more than at list prices."
-  tab.click("Edit 1 quote")
-  tab.click("Use list prices")
+  expect quotes_button(tab) == "Edit 1 quote"
+  use_list_prices(tab)
   expect comparison(tab) == "$87,210"
 }
 

@@ -1,39 +1,39 @@
 import test_tabs { css, open_tab }
-import ../helpers { apply_quote, headline, open_example }
+import ../helpers {
+  apply_quote, headline, open_example, open_quotes, quote_text, quotes_button, type_quote,
+}
 
 with test_tabs
 
 test "a quote changes the covers and both bills, until the list prices are restored" {
   tab = open_example()
-  tab.click("Try a quote")
-  tab.type("Quote for Studio Suite", "400")
-  tab.click("Apply")
+  expect quotes_button(tab) == "Try a quote"
+  apply_quote(tab, "Studio Suite", "400")
 
   // Two seats each cost $190 less, and DES-01 no longer saves $110 by moving to Press Pack.
   expect tab.texts(css("#figures dd")) == ["$2,680", "$1,750", "$400"]
   expect tab.texts(css("#spending-studio_suite")) == ["Studio Suite $400 $800 → $800 2 → 2"]
   expect tab.texts(css("#combinations button"))[2] == "1 Studio Suite $400"
-  tab.click("Edit 1 quote")
-  expect tab.value("Quote for Studio Suite") == "400"
+  expect quotes_button(tab) == "Edit 1 quote"
+  open_quotes(tab)
+  expect quote_text(tab, "Studio Suite") == "400"
   tab.click("Use list prices")
   expect headline(tab) == "Stop paying $1,040 a year"
 }
 
 test "a quote may be written with a dollar sign or with zero cents" {
   tab = open_example()
-  tab.click("Try a quote")
-  tab.type("Quote for Quill", each("$75", "75.00", "$75.00"))
-  tab.click("Apply")
+  apply_quote(tab, "Quill", each("$75", "75.00", "$75.00"))
   expect tab.texts(css("#figures dd")) == ["$3,030", "$1,990", "$590"]
   expect tab.texts(css("#quotes-worth b")) == ["$30 less"]
 }
 
 test "the form and each refusal say what a quote has to be" {
   tab = open_example()
-  tab.click("Try a quote")
+  open_quotes(tab)
   expect tab.has_text(css("dialog > p"), "whole dollars, from 1 to 9,999")
   for mistake in ["12.50", "$0", "$10,000", "abc"] {
-    tab.type("Quote for Quill", mistake)
+    type_quote(tab, "Quill", mistake)
     tab.click("Apply")
     expect tab.texts(css("dialog .field-error")) == ["This must be whole dollars, from 1 to 9,999."]
     expect tab.texts(css("#figures dd")) == ["$3,060", "$2,020", "$590"]
@@ -42,28 +42,27 @@ test "the form and each refusal say what a quote has to be" {
 
 test "a price that makes no sense stops the form, and Cancel forgets all of it" {
   tab = open_example()
-  tab.click("Try a quote")
-  tab.type("Quote for Gantry", "500")
+  open_quotes(tab)
+  type_quote(tab, "Gantry", "500")
   for mistake in ["0", "-5", "12.50", "ten", "10000"] {
-    tab.type("Quote for Quill", mistake)
+    type_quote(tab, "Quill", mistake)
     tab.click("Apply")
     expect tab.count(css("dialog")) == 1
   }
 
   tab.click(css("dialog button", text: "Cancel"))
   expect headline(tab) == "Stop paying $1,040 a year"
-  tab.click("Try a quote")
-  expect tab.value("Quote for Gantry") == ""
+  expect quotes_button(tab) == "Try a quote"
+  open_quotes(tab)
+  expect quote_text(tab, "Gantry") == ""
 }
 
 test "applying a quote keeps one that another tab saved while the form was open" {
   first = open_example()
   second = open_tab("/")
-  first.click("Try a quote")
-  first.type("Quote for Gantry", "300")
-  second.click("Try a quote")
-  second.type("Quote for Studio Suite", "400")
-  second.click("Apply")
+  open_quotes(first)
+  type_quote(first, "Gantry", "300")
+  apply_quote(second, "Studio Suite", "400")
   first.click("Apply")
   expect second.texts(css("#spending-gantry small")) == ["$300"]
   expect second.texts(css("#spending-studio_suite small")) == ["$400"]
@@ -71,8 +70,8 @@ test "applying a quote keeps one that another tab saved while the form was open"
 
 test "applying a quote keeps one that this tab hasn't heard of yet" {
   tab = open_example()
-  tab.click("Try a quote")
-  tab.type("Quote for Gantry", "300")
+  open_quotes(tab)
+  type_quote(tab, "Gantry", "300")
   settings = tab.stored(:local, "settings") else panic("nothing was saved")
   tab.store(:local, "settings", settings.replace("[]", `[["reel",400]]`), is_heard: false)
   tab.click("Apply")
@@ -83,30 +82,28 @@ test "applying a quote keeps one that this tab hasn't heard of yet" {
 test "a mistake still stops the form after another tab has saved a quote" {
   first = open_example()
   second = open_tab("/")
-  first.click("Try a quote")
-  first.type("Quote for Quill", "12.50")
-  second.click("Try a quote")
-  second.type("Quote for Reel", "400")
-  second.click("Apply")
+  open_quotes(first)
+  type_quote(first, "Quill", "12.50")
+  apply_quote(second, "Reel", "400")
   first.click("Apply")
-  expect (first.value("Quote for Quill"), first.value("Quote for Reel")) == ("12.50", "400")
+  expect (quote_text(first, "Quill"), quote_text(first, "Reel")) == ("12.50", "400")
 }
 
 test "a mistake stays in its field when another tab saves that very quote" {
   set_time_limit(120s)
   first = open_example()
   second = open_tab("/")
-  first.click("Try a quote")
-  first.type("Quote for Quill", "12.50")
+  open_quotes(first)
+  type_quote(first, "Quill", "12.50")
   apply_quote(second, "Quill", "60")
   apply_quote(second, "Reel", "300")
-  expect (first.value("Quote for Quill"), first.value("Quote for Reel")) == ("12.50", "300")
+  expect (quote_text(first, "Quill"), quote_text(first, "Reel")) == ("12.50", "300")
 
   first.click("Apply")
   expect first.texts(css("dialog .field-error")) == ["This must be whole dollars, from 1 to 9,999."]
   expect second.texts(css("#spending-quill small")) == ["$60"]
 
-  first.type("Quote for Quill", "70")
+  type_quote(first, "Quill", "70")
   first.click("Apply")
   for tab in [first, second] {
     expect tab.texts(css("#spending-quill small, #spending-reel small")) == ["$70", "$300"]
@@ -117,17 +114,18 @@ test "another tab's quote for a different product leaves an entry as it's writte
   set_time_limit(120s)
   first = open_example()
   apply_quote(first, "Quill", "75")
-  first.click("Edit 1 quote")
-  first.type("Quote for Quill", "$75.00")
+  expect quotes_button(first) == "Edit 1 quote"
+  open_quotes(first)
+  type_quote(first, "Quill", "$75.00")
   apply_quote(open_tab("/"), "Reel", "300")
-  expect (first.value("Quote for Quill"), first.value("Quote for Reel")) == ("$75.00", "300")
+  expect (quote_text(first, "Quill"), quote_text(first, "Reel")) == ("$75.00", "300")
 }
 
 test "a mistake is marked as it's typed, and a blank isn't one" {
   tab = open_example()
-  tab.click("Try a quote")
+  open_quotes(tab)
   for (text, marked) in [("12.50", 1), (" ", 0), ("$", 1), ("$12", 0)] {
-    tab.type("Quote for Quill", text)
+    type_quote(tab, "Quill", text)
     expect tab.count(css("input.mistake")) == marked
   }
 }
@@ -136,9 +134,9 @@ test "blanking a field takes its quote away, and leaves the others" {
   tab = open_example()
   apply_quote(tab, "Quill", "75")
   apply_quote(tab, "Reel", "300")
-  expect tab.is_visible("Edit 2 quotes")
+  expect quotes_button(tab) == "Edit 2 quotes"
   apply_quote(tab, "Quill", "")
-  expect tab.is_visible("Edit 1 quote")
+  expect quotes_button(tab) == "Edit 1 quote"
   expect headline(tab) == "Stop paying $1,040 a year"
   expect tab.texts(css("#quotes-worth"))
     == ["With your quotes, the recommended bill is the same as at list prices."]
