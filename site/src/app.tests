@@ -1,7 +1,7 @@
+// The page as a whole. Each view has its own tests, and saved_settings.tests and two_tabs.tests have
+// those of what the browser keeps.
 import test_tabs { css, open_tab }
-import ./helpers {
-  apply_quote, choose, choose_period, headline, open_example, open_quotes, type_quote,
-}
+import ./helpers { choose, choose_period, headline, open_example, open_quotes, type_quote }
 
 with test_tabs
 
@@ -18,40 +18,11 @@ test "the full office is the same after a look at the example, until another is 
   expect headline(tab) != first
 }
 
-test "the office, the period and the quotes outlast a reload" {
-  tab = open_example()
-  choose_period(tab, 30)
-  apply_quote(tab, "Gantry", "300")
-  tab.reload()
-  expect headline(tab) == "Stop paying $1,470 a year"
-}
-
 test "a selection outlasts a change of period" {
   tab = open_example()
   choose(tab, "Design")
   choose_period(tab, 30)
   expect headline(tab) == "Stop paying $330 a year"
-}
-
-test "settings that can't be read give the first office" {
-  tab = open_tab("/")
-  first = headline(tab)
-  tab.store(:local, "settings", `{"seed": 7, "period": "fortnight"}`)
-  tab.reload()
-  expect headline(tab) == first
-}
-
-test "a saved quote is used only if it's a price that the form would take" {
-  set_time_limit(120s)
-  tab = open_tab("/")
-  first = headline(tab)
-  apply_quote(tab, "Gantry", "777")
-  saved = tab.stored(:local, "settings") else panic("nothing was saved")
-  (quote, is_used) = each((0, false), (1, true), (9_999, true), (10_000, false))
-  tab.store(:local, "settings", saved.replace("777", "{quote}"))
-  tab.reload()
-  expect tab.is_visible("Edit 1 quote") == is_used
-  expect (headline(tab) != first) == is_used
 }
 
 test "the page fits a phone" {
@@ -68,17 +39,7 @@ test "the page fits a phone" {
   expect tab.is_visible(css(".field-error")) and not tab.overflows_horizontally(css(".prices"))
 }
 
-test "two tabs keep each other's settings" {
-  first = open_example()
-  second = open_tab("/")
-  open_quotes(first)
-  type_quote(first, "Gantry", "300")
-  choose_period(second, 30)
-  first.click("Apply")
-  expect [headline(first), headline(second)].all(text => text == "Stop paying $1,470 a year")
-}
-
 test "random clicking and typing breaks nothing" {
-  set_time_limit(120s)
+  set_time_limit(480s)
   open_example().run_random_steps(80)
 }

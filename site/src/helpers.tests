@@ -1,3 +1,4 @@
+// The steps and readings that page tests share.
 import csv
 import test_tabs { BrowserTab, css, open_tab, wait }
 
@@ -13,6 +14,10 @@ pub fn choose_period(tab: BrowserTab, days: Int) {
 }
 
 pub fn choose_minimum(tab: BrowserTab, label: Str) { tab.click(css("#minimums b", text: label)) }
+
+pub fn chosen_minimum(tab: BrowserTab) -> Text {
+  tab.texts(css("#minimums [aria-pressed=true]")).join(", ")
+}
 
 // The button's label changes with the number of quotes, so it's found by its place.
 const opens_quotes = "#spending header > button"

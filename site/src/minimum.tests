@@ -1,9 +1,6 @@
 // The smallest saving worth a change, as the whole page follows it.
 import test_tabs { BrowserTab, css, open_tab }
-import ./helpers {
-  apply_quote, choose, choose_minimum, choose_period, download, headline, open_example, open_quotes,
-  quotes_button, toggle_moves, type_quote,
-}
+import ./helpers { apply_quote, choose, choose_minimum, choose_period, download, headline, open_example, toggle_moves }
 
 with test_tabs
 
@@ -12,10 +9,6 @@ fn example_at_60_days(minimum: Str) -> BrowserTab {
   choose_period(tab, 60)
   choose_minimum(tab, minimum)
   tab
-}
-
-fn chosen_minimum(tab: BrowserTab) -> Text {
-  tab.texts(css("#minimums [aria-pressed=true]")).join(", ")
 }
 
 fn listed(tab: BrowserTab, name: Str) -> Text {
@@ -77,48 +70,6 @@ test "a department of the first office follows each minimum" {
     == ["Trim 4", "Switch 9", "Unlicensed 0", "Keep 22", "Unknown 1"]
   toggle_moves(tab)
   expect download(tab).rows.size == 36
-}
-
-test "the minimum is Any at first, and is kept after a reload, in other tabs and in another office" {
-  set_time_limit(120s)
-  tab = open_tab("/")
-  earlier = open_tab("/")
-  expect tab.texts(css("#minimums button")) == ["Any", "$25", "$50", "$100"]
-  expect chosen_minimum(tab) == "Any"
-  choose_minimum(tab, "$50")
-  tab.reload()
-  expect chosen_minimum(tab) == "$50"
-  tab.click("Invent another")
-  for shown in [tab, earlier, open_tab("/")] {
-    expect chosen_minimum(shown) == "$50" and headline(shown) == headline(tab)
-  }
-}
-
-test "a quote that was being typed keeps the minimum that another tab chose meanwhile" {
-  first = example_at_60_days("Any")
-  second = open_tab("/")
-  open_quotes(first)
-  type_quote(first, "Office Suite", "176")
-  choose_minimum(second, "$25")
-  first.click("Apply")
-  for tab in [first, second] {
-    expect chosen_minimum(tab) == "$25" and tab.has_text(css("#quotes-worth"), "is $8 less")
-  }
-}
-
-test "settings that were saved before there was a minimum have Any, and keep the rest" {
-  tab = example_at_60_days("$100")
-  earlier = `{"is_example":true,"seed":3,"period":"month","prices":{"quotes":[["gantry",300]]},"moves_seats":false}`
-  tab.store(:local, "settings", earlier)
-  tab.reload()
-  expect chosen_minimum(tab) == "Any"
-  expect headline(tab) == "Stop paying $1,470 a year"
-  expect tab.texts(css("#periods [aria-pressed=true] b")) == ["30 days"]
-  expect quotes_button(tab) == "Edit 1 quote" and not tab.is_checked("Move spare seats")
-
-  choose_minimum(tab, "$25")
-  expect tab.stored(:local, "settings")
-    == earlier.replace("false}", `false,"minimum":"dollars_25"}`)
 }
 
 test "the choice is under the period, and fits a phone" {

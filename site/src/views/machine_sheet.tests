@@ -74,20 +74,6 @@ test "a machine that reported today has no warning, and nor has an unknown one" 
   }
 }
 
-test "a sheet that closed when its machine left the selection stays closed" {
-  first = open_example()
-  second = open_tab("/")
-  first.click("Trim 1")
-  first.click("FIN-02")
-  expect first.count(role(:dialog)) == 1
-
-  // Its Gantry was launched 91 days ago, so it now has nothing to trim.
-  choose_period(second, 180)
-  expect first.count(role(:dialog)) == 0
-  first.click("Clear all")
-  expect first.count(role(:dialog)) == 0
-}
-
 const everything = "Quill, Tally, Podium, Flowline, Gantry, Lumen, Stencil, Reel"
 
 test "a move takes the place of one sheet's cancellation and another's purchase" {
@@ -147,16 +133,6 @@ test "a late machine keeps its cancellation and its warning, but may receive a s
   expect steps_of(tab, "OPS-11").has("Sep 1, 2027 Move Gantry from SAL-12 $0")
 }
 
-test "an open sheet follows the switch in another tab" {
-  set_time_limit(120s)
-  first = open_example()
-  apply_quote(first, "All Access", "200")
-  first.click("ENG-01")
-  expect first.has_text(css("#steps"), "Move Quill to SAL-02")
-  toggle_moves(open_tab("/"))
-  expect first.texts(css("#steps li")).last() == "Jun 1, 2027 Cancel Quill $90"
-}
-
 fn recommendation(tab: BrowserTab, name: Str) -> Text {
   read_sheet(tab, name, ".recommendation p").join("")
 }
@@ -210,13 +186,6 @@ test "an idle seat is renewed if it's too cheap to be worth trimming" {
   choose_minimum(tab, "$100")
   expect recommendation(tab, "OPS-02") == "{left_as_it_is} $90 a year."
   expect steps_of(tab, "OPS-02").has("Jun 1, 2027 Renew Quill $0")
-}
-
-test "an open sheet follows the minimum in another tab" {
-  first = open_example()
-  first.click("FIN-01")
-  choose_minimum(open_tab("/"), "$25")
-  expect first.texts(css(".recommendation p")) == ["{left_as_it_is} $20 a year."]
 }
 
 test "an unlicensed machine buys a seat today for a launch on the period's first day" {

@@ -1,7 +1,5 @@
 import test_tabs { css, open_tab, wait }
-import ../helpers {
-  apply_quote, choose, choose_period, headline, moves_line, open_example, toggle_moves,
-}
+import ../helpers { apply_quote, choose, choose_period, headline, moves_line, open_example }
 
 with test_tabs
 
@@ -39,33 +37,6 @@ test "the first office's moves follow the period and the selection" {
   choose(tab, "Finance")
   expect headline(tab) == "Stop paying $2,540 a year"
   expect moves_line(tab) == "Moves replace 1 purchase and put off $150."
-}
-
-test "the switch stays off after a reload, in other tabs and in another office" {
-  set_time_limit(120s)
-  tab = open_tab("/")
-  earlier = open_tab("/")
-  expect tab.is_checked("Move spare seats")
-  toggle_moves(tab)
-  tab.reload()
-  tab.click("Invent another")
-  for shown in [tab, earlier, open_tab("/")] {
-    expect not shown.is_checked("Move spare seats") and shown.count(css("#moves-worth")) == 0
-  }
-
-  toggle_moves(earlier)
-  expect tab.is_checked("Move spare seats") and tab.count(css("#moves-worth")) == 1
-}
-
-test "settings that were saved before there was a switch have it on" {
-  tab = open_example()
-  toggle_moves(tab)
-  earlier =
-    `{"is_example":true,"seed":1,"period":"quarter","prices":{"quotes":[["all_access",200]]}}`
-  tab.store(:local, "settings", earlier)
-  tab.reload()
-  expect tab.is_checked("Move spare seats")
-  expect moves_line(tab) == "Moves replace 1 purchase and put off $90."
 }
 
 test "the switch, its line and a sheet's moves fit a phone" {

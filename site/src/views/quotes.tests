@@ -1,4 +1,4 @@
-import test_tabs { css, open_tab }
+import test_tabs { css }
 import ../helpers {
   apply_quote, headline, open_example, open_quotes, quote_text, quotes_button, type_quote,
 }
@@ -55,70 +55,6 @@ test "a price that makes no sense stops the form, and Cancel forgets all of it" 
   expect quotes_button(tab) == "Try a quote"
   open_quotes(tab)
   expect quote_text(tab, "Gantry") == ""
-}
-
-test "applying a quote keeps one that another tab saved while the form was open" {
-  first = open_example()
-  second = open_tab("/")
-  open_quotes(first)
-  type_quote(first, "Gantry", "300")
-  apply_quote(second, "Studio Suite", "400")
-  first.click("Apply")
-  expect second.texts(css("#spending-gantry small")) == ["$300"]
-  expect second.texts(css("#spending-studio_suite small")) == ["$400"]
-}
-
-test "applying a quote keeps one that this tab hasn't heard of yet" {
-  tab = open_example()
-  open_quotes(tab)
-  type_quote(tab, "Gantry", "300")
-  settings = tab.stored(:local, "settings") else panic("nothing was saved")
-  tab.store(:local, "settings", settings.replace("[]", `[["reel",400]]`), is_heard: false)
-  tab.click("Apply")
-  expect tab.texts(css("#spending-gantry small")) == ["$300"]
-  expect tab.texts(css("#spending-reel small")) == ["$400"]
-}
-
-test "a mistake still stops the form after another tab has saved a quote" {
-  first = open_example()
-  second = open_tab("/")
-  open_quotes(first)
-  type_quote(first, "Quill", "12.50")
-  apply_quote(second, "Reel", "400")
-  first.click("Apply")
-  expect (quote_text(first, "Quill"), quote_text(first, "Reel")) == ("12.50", "400")
-}
-
-test "a mistake stays in its field when another tab saves that very quote" {
-  set_time_limit(120s)
-  first = open_example()
-  second = open_tab("/")
-  open_quotes(first)
-  type_quote(first, "Quill", "12.50")
-  apply_quote(second, "Quill", "60")
-  apply_quote(second, "Reel", "300")
-  expect (quote_text(first, "Quill"), quote_text(first, "Reel")) == ("12.50", "300")
-
-  first.click("Apply")
-  expect first.texts(css("dialog .field-error")) == ["This must be whole dollars, from 1 to 9,999."]
-  expect second.texts(css("#spending-quill small")) == ["$60"]
-
-  type_quote(first, "Quill", "70")
-  first.click("Apply")
-  for tab in [first, second] {
-    expect tab.texts(css("#spending-quill small, #spending-reel small")) == ["$70", "$300"]
-  }
-}
-
-test "another tab's quote for a different product leaves an entry as it's written" {
-  set_time_limit(120s)
-  first = open_example()
-  apply_quote(first, "Quill", "75")
-  expect quotes_button(first) == "Edit 1 quote"
-  open_quotes(first)
-  type_quote(first, "Quill", "$75.00")
-  apply_quote(open_tab("/"), "Reel", "300")
-  expect (quote_text(first, "Quill"), quote_text(first, "Reel")) == ("$75.00", "300")
 }
 
 test "a mistake is marked as it's typed, and a blank isn't one" {
