@@ -65,7 +65,7 @@ These are only tested:
 
 A quote's limits are checked at run time, when it's typed and when saved settings are read. That moves start from advice which has none yet is checked on every call.
 
-[model.tests](site/src/model.tests) has a plain model with its own catalog, which tries every set of bundles and every schedule. It's compared with the rules on all 256 combinations and on thousands of awkward machines, and its moves with theirs on hundreds of awkward offices, each with a minimum and without. Where a tie allows a machine several plans, the model's moves start from the one that the rules chose. [sessions.tests](site/src/sessions.tests) compares it with the page after each change in seven fixed sessions, which change the office, period, minimum, quotes, switch and selection. They read back every renewal date, the line beside the switch, the downloaded plan, the comparison with list prices, the charts' figures and the first ten workstations. The model takes its machines from the page's own inventor. [two_tabs.tests](site/src/two_tabs.tests) has two tabs change the settings while a dialog is open, with mistakes in its fields too. Other page tests compare the small example with figures that were worked out by hand.
+[model/](site/src/model) has a plain model with its own catalog, which tries every set of bundles and every schedule. It's compared with the rules on all 256 combinations and on thousands of awkward machines, and its moves with theirs on hundreds of awkward offices, each with a minimum and without. Where a tie allows a machine several plans, the model's moves start from the one that the rules chose. [sessions.tests](site/src/sessions.tests) compares it with the page after each change in seven fixed sessions, which change the office, period, minimum, quotes, switch and selection. They read back every renewal date, the line beside the switch, the downloaded plan, the comparison with list prices, the charts' figures and the first ten workstations. The model takes its machines from the page's own inventor. [two_tabs.tests](site/src/two_tabs.tests) has two tabs change the settings while a dialog is open, with mistakes in its fields too. Other page tests compare the small example with figures that were worked out by hand.
 
 [forced_colors.py](test/forced_colors.py) measures screenshots of five screens under Chromium's light and dark forced colors. Every mark has to show, kinds that usually differ have to still differ, all text has to be readable, and whatever is selected has to stand out. No real Windows theme has been tried.
 

@@ -1,18 +1,19 @@
-// Plays whole sessions on the page, and compares its figures with the plain model after each move.
+// Plays whole sessions on the page, and compares its figures with the plain model after each
+// choice.
 import test_tabs { BrowserTab, css, open_blank_tab, open_tab, wait }
 import time
 import ./helpers {
   apply_quote, choose, choose_minimum, choose_period, download, moves_line, status, toggle_moves,
   use_list_prices,
 }
-import ./model {
-  Plan, Transfer, allowed_plans, chosen_plan, price_of, price_of_all, saving, transfers,
-}
+import ./model/best_advice { Advice, allowed_advice, chosen_advice, saving }
+import ./model/price_list { price_of, price_of_all }
+import ./model/seat_moves { Move, office_moves, steps_after_moves }
 import ./offices/example { example_office }
 import ./offices/invent { invent_office }
 import ./rules/advice { Verdict }
 import ./rules/catalog { App, Price, Prices, Product }
-import ./rules/machine { Department, Install }
+import ./rules/machine { Department, Install, Machine }
 import ./rules/steps { Action, Step }
 
 with test_tabs
@@ -21,7 +22,7 @@ const first_day = time.Date { year: 2027, month: 3, day: 1 }
 const periods = [30, 60, 90, 180, 365]
 const band_ends = [0, 3, 7, 14, 30, 60, 90, 120, 180, 270, 365]
 
-type Move =
+type Choice =
   | period(Int)
   | minimum(Int?)
   | quote(Product, Price)
@@ -56,8 +57,8 @@ data Session {
   chosen: Chosen = Chosen {},
 }
 
-fn make_move(tab: BrowserTab, move: Move) {
-  match move {
+fn make_choice(tab: BrowserTab, choice: Choice) {
+  match choice {
     :period(days) => choose_period(tab, days)
     :minimum(least) => choose_minimum(tab, least.map(it => money(it)) else "Any")
     :quote(product, price) => apply_quote(tab, product.label, "{price}")
@@ -79,9 +80,9 @@ fn make_move(tab: BrowserTab, move: Move) {
   }
 }
 
-fn Session.follow(edit self, move: Move) {
-  if move is :invent | :example | :reload | :clear { @chosen = Chosen {} }
-  match move {
+fn Session.follow(edit self, choice: Choice) {
+  if choice is :invent | :example | :reload | :clear { @chosen = Chosen {} }
+  match choice {
     :period(days) => @period = days
     :minimum(least) => @minimum = least
     :quote(product, price) => @prices.quotes[product] = price
@@ -105,12 +106,12 @@ fn band_of(install: Install) -> Int {
   band_ends.count(end => install.launches.all(day => day > end))
 }
 
-fn Chosen.installs(self, plan: Plan) -> List<Install> {
+fn Chosen.installs(self, plan: Advice) -> List<Install> {
   plan.machine.installs.filter(install => @apps.is_empty() or @apps.has(install.app))
 }
 
-fn Chosen.pick(self, plans: [Plan]) -> List<Plan> {
-  var left: List<Plan> = plans
+fn Chosen.pick(self, plans: [Advice]) -> List<Advice> {
+  var left: List<Advice> = plans
   if not @departments.is_empty() {
     left.retain(plan => @departments.has(plan.machine.department))
   }
@@ -129,9 +130,9 @@ fn Chosen.pick(self, plans: [Plan]) -> List<Plan> {
   left
 }
 
-fn Session.plans(self, period: Int) -> List<Plan> {
+fn Session.plans(self, period: Int) -> List<Advice> {
   machines = if @is_example { example_office(@today) } else { invent_office(@seed, @today) }
-  machines.map(machine => chosen_plan(machine, period, @prices, minimum: @minimum))
+  machines.map(machine => chosen_advice(machine, period, @prices, minimum: @minimum))
 }
 
 fn Session.date(self, day: Int) -> time.Date { @today.plus_days(day) else panic("not a date") }
@@ -148,7 +149,7 @@ fn action_name(action: Action) -> Text {
   }
 }
 
-fn Session.csv_rows(self, plan: Plan) -> List<Text> {
+fn Session.csv_rows(self, plan: Advice) -> List<Text> {
   whose = "{plan.machine.name},{plan.machine.owner},{plan.machine.department.label}"
   reported = @date(-plan.machine.last_report)
   plan.steps
@@ -173,7 +174,7 @@ fn Session.written_date(self, day: Int) -> Text {
   "{month} {date.day}, {date.year}"
 }
 
-fn Session.renewal_row(self, day: Int, steps: [Step], made: [Transfer]) -> Text {
+fn Session.renewal_row(self, day: Int, steps: [Step], made: [Move]) -> Text {
   due = steps.filter(step => step.day == day)
   renewed = paid_for([:renew], due)
   var cells = [
@@ -186,7 +187,7 @@ fn Session.renewal_row(self, day: Int, steps: [Step], made: [Transfer]) -> Text 
     money(saving(steps.filter(step => step.day <= day))),
   ].list()
 
-  replaced = made.map(transfer => transfer.bought).filter(step => step.day == day)
+  replaced = made.map(move => move.bought).filter(step => step.day == day)
   if @moves_seats { cells.insert(3, move_cell(replaced, due)) }
   cells.join(" ")
 }
@@ -228,7 +229,7 @@ fn money(amount: Int) -> Text {
   "{if amount < 0 { "−" } else { "" }}${amount.abs().with_commas()}"
 }
 
-fn steps_of(plans: [Plan]) -> List<Step> { plans.flat_map(plan => plan.steps) }
+fn steps_of(plans: [Advice]) -> List<Step> { plans.flat_map(plan => plan.steps) }
 
 fn Session.office_size(self) -> Int {
   if @is_example { 7 } else { 240 }
@@ -245,7 +246,7 @@ fn Session.file_name(self, selected: Int) -> Text {
   "{parts.filter_map(part => part).join("-")}.csv"
 }
 
-fn Session.check_download(self, tab: BrowserTab, moved: [Plan]) {
+fn Session.check_download(self, tab: BrowserTab, moved: [Advice]) {
   lines = moved.flat_map(plan => @csv_rows(plan)).sorted()
   expect tab.is_disabled("Download the plan") == lines.is_empty()
   if lines.is_empty() { return }
@@ -253,7 +254,7 @@ fn Session.check_download(self, tab: BrowserTab, moved: [Plan]) {
   expect (file.file_name, file.lines()) == (@file_name(moved.size), lines)
 }
 
-fn Session.check_summary(self, tab: BrowserTab, selected: [Plan]) {
+fn Session.check_summary(self, tab: BrowserTab, selected: [Advice]) {
   expect status(tab).starts_with("{selected.size} of {@office_size()} ")
   expect tab.texts(css("#figures dd")) == [
     money(paid_except(:buy, steps_of(selected))),
@@ -264,7 +265,7 @@ fn Session.check_summary(self, tab: BrowserTab, selected: [Plan]) {
     == periods.map(days => money(saving(steps_of(@chosen.pick(@plans(days))))))
 }
 
-fn Session.check_quotes_worth(self, tab: BrowserTab, selected: [Plan]) {
+fn Session.check_quotes_worth(self, tab: BrowserTab, selected: [Advice]) {
   lines = tab.texts(css("#quotes-worth"))
   if @prices.quotes.is_empty() {
     expect lines == []
@@ -272,7 +273,7 @@ fn Session.check_quotes_worth(self, tab: BrowserTab, selected: [Plan]) {
   }
 
   at_list_prices =
-    selected.map(plan => allowed_plans(plan.machine, @period, Prices {}, minimum: @minimum)[0])
+    selected.map(plan => allowed_advice(plan.machine, @period, Prices {}, minimum: @minimum)[0])
   quoted = paid_except(:cancel, steps_of(selected))
   listed = paid_except(:cancel, steps_of(at_list_prices))
   words = if quoted == listed {
@@ -284,8 +285,8 @@ fn Session.check_quotes_worth(self, tab: BrowserTab, selected: [Plan]) {
   expect lines == ["With your quotes, the recommended bill is {words} at list prices."]
 }
 
-fn Session.check_moves_line(self, tab: BrowserTab, received: [Transfer]) {
-  put_off = money(received.sum(transfer => Int(transfer.bought.price)))
+fn Session.check_moves_line(self, tab: BrowserTab, received: [Move]) {
+  put_off = money(received.sum(move => Int(move.bought.price)))
   expect moves_line(tab) == match received.size {
     _ if not @moves_seats => ""
     0 => "Moves replace no purchases."
@@ -294,7 +295,7 @@ fn Session.check_moves_line(self, tab: BrowserTab, received: [Transfer]) {
   }
 }
 
-fn Session.check_renewals(self, tab: BrowserTab, steps: [Step], made: [Transfer]) {
+fn Session.check_renewals(self, tab: BrowserTab, steps: [Step], made: [Move]) {
   days = Set.of(steps.map(step => step.day)).keys().sorted()
   expect tab.texts(css("#renewals tbody tr")) == days.map(day => @renewal_row(day, steps, made))
 
@@ -328,7 +329,7 @@ fn names(products: [Product]) -> Text {
 }
 
 // The list's first page has the ten largest savings.
-fn check_workstations(tab: BrowserTab, selected: [Plan]) {
+fn check_workstations(tab: BrowserTab, selected: [Advice]) {
   rows = selected.sorted_by(plan => -saving(plan.steps)).first_items(10).map(plan => {
     machine = plan.machine
     held = names(machine.seats.map(seat => seat.product))
@@ -346,7 +347,7 @@ fn check_workstations(tab: BrowserTab, selected: [Plan]) {
 }
 
 // Each chart that selects follows every choice but its own.
-fn Chosen.check_usage(self, tab: BrowserTab, plans: [Plan], prices: Prices) {
+fn Chosen.check_usage(self, tab: BrowserTab, plans: [Advice], prices: Prices) {
   reporting = plans.filter(plan => plan.verdict != :unknown)
   installs = Chosen { ..self, bands: none }.pick(reporting).flat_map(plan => @installs(plan))
   expect tab.texts(css(".plot"))
@@ -369,7 +370,7 @@ fn Chosen.check_usage(self, tab: BrowserTab, plans: [Plan], prices: Prices) {
     == groups.map(group => money(price_of_all(group[0].cheapest, prices)))
 }
 
-fn Chosen.check_departments(self, tab: BrowserTab, plans: [Plan]) {
+fn Chosen.check_departments(self, tab: BrowserTab, plans: [Advice]) {
   staffed = Department.all.filter(it => plans.any(plan => plan.machine.department == it))
   expect tab.texts(css("#departments .figure"))
     == staffed.map(it => money(saving(steps_of(Chosen { ..self, departments: [it] }.pick(plans)))))
@@ -381,8 +382,8 @@ fn Session.check(self, tab: BrowserTab) {
   plans = @plans(@period)
   selected = @chosen.pick(plans)
   is_selected = Set.of(selected.map(plan => plan.machine.name))
-  made: List<Transfer> = if @moves_seats { transfers(plans) } else { [] }
-  moved = selected.map(plan => plan.after(made))
+  made: List<Move> = if @moves_seats { office_moves(plans) } else { [] }
+  moved = selected.map(plan => Advice { ..plan, steps: steps_after_moves(plan, made) })
 
   // A session that selected nothing would agree with any model.
   expect not selected.is_empty()
@@ -398,11 +399,11 @@ fn Session.check(self, tab: BrowserTab) {
   @chosen.check_departments(tab, plans)
 }
 
-fn play(tab: BrowserTab, moves: [Move], today: time.Date = first_day) {
+fn play(tab: BrowserTab, choices: [Choice], today: time.Date = first_day) {
   var session = Session { today }
-  for move in moves {
-    make_move(tab, move)
-    session.follow(move)
+  for choice in choices {
+    make_choice(tab, choice)
+    session.follow(choice)
     session.check(tab)
   }
 }
@@ -462,4 +463,26 @@ test "each minimum agrees with the model, through changes of selection, quotes a
     :minimum(25), :quote(:office_suite, 150), :minimum(50), :minimum(100), :verdict(:keep),
     :department(:operations), :period(30), :invent, :switch, :reload, :minimum(none),
   ])
+}
+
+fn total(machines: [Machine], period: Int) -> Text {
+  saved = machines.sum(machine => saving(allowed_advice(machine, period, Prices {})[0].steps))
+  "${saved.with_commas()}"
+}
+
+test "the full office shows the model's savings, before and after it's narrowed" {
+  machines = invent_office(1, first_day)
+  tab = open_tab("/")
+  expect tab.texts(css("#periods small"))
+    == [30, 60, 90, 180, 365].map(days => total(machines, days))
+
+  choose(tab, "Marketing")
+  choose(tab, "Reel")
+  tab.type("Start of range", "7")
+  chosen = machines.filter(machine => {
+    has_idle_reel = machine.installs.any(it => it.app == :reel and it.launches.all(day => day > 90))
+    machine.department == :marketing and machine.last_report <= 14 and has_idle_reel
+  })
+
+  expect status(tab) == "{chosen.size} of 240 workstations · saves {total(chosen, 90)} a year"
 }
