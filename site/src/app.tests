@@ -1,5 +1,5 @@
-// The page as a whole. Each view has its own tests, and saved_settings.tests and two_tabs.tests have
-// those of what the browser keeps.
+// The page as a whole. Each view has its own tests, and saved_settings.tests and two_tabs.tests
+// have those of what the browser keeps.
 import test_tabs { css, open_tab }
 import ./helpers { choose, choose_period, headline, open_example, open_quotes, type_quote }
 

@@ -1,6 +1,9 @@
 // The smallest saving worth a change, as the whole page follows it.
 import test_tabs { BrowserTab, css, open_tab }
-import ./helpers { apply_quote, choose, choose_minimum, choose_period, download, headline, open_example, toggle_moves }
+import ./helpers {
+  apply_quote, choose, choose_minimum, choose_period, download, headline, open_example,
+  toggle_moves,
+}
 
 with test_tabs
 

@@ -154,7 +154,12 @@ pub fn saving(steps: [Step]) -> Int {
 
 // The moves depend on how a tie is settled, so this follows the rules' choice. It's the only place
 // where the model asks the rules for an answer.
-pub fn chosen_advice(machine: Machine, period: Int, prices: Prices, minimum: Int? = none) -> Advice {
+pub fn chosen_advice(
+  machine: Machine,
+  period: Int,
+  prices: Prices,
+  minimum: Int? = none,
+) -> Advice {
   allowed = allowed_advice(machine, period, prices, minimum: minimum)
   if allowed.size == 1 { return allowed[0] }
   actual = advise(machine, period, prices, minimum: minimum else 0)

@@ -69,7 +69,9 @@ pub fn Dashboard.summary_figures(self) -> List<Text> {
 }
 
 pub fn Dashboard.period_savings(self) -> List<Text> {
-  [30, 60, 90, 180, 365].map(days => money(saving(steps_of(@selection.pick(@settings.fleet(days))))))
+  [30, 60, 90, 180, 365].map(
+    days => money(saving(steps_of(@selection.pick(@settings.fleet(days)))))
+  )
 }
 
 // This is one line, or none without quotes.

@@ -1,6 +1,6 @@
 // This folder is a plain model of the whole page, for against_model.tests and sessions.tests to
-// compare with. It repeats the rules on purpose, so that one slip can't change both. Its own copy of
-// the catalog also checks the tables that the rules' claims take on trust.
+// compare with. It repeats the rules on purpose, so that one slip can't change both. Its own copy
+// of the catalog also checks the tables that the rules' claims take on trust.
 import ../rules/catalog { App, Price, Prices, Product }
 
 pub table apps_in(product: Product) -> List<App> {
