@@ -15,19 +15,15 @@ pub data Filter {
   combination: List<App>? = none,
 }
 
-pub fn Filter.select(self, fleet: [Advice]) -> List<Advice> {
-  claim every advice in result { fleet.has(advice) }
-
+pub fn Filter.select_advice(self, fleet: [Advice]) -> List<Advice> {
   // It gives just the machines that were asked for, and none is dropped or counted twice.
   claim result == fleet.filter(advice => @asks_for(advice))
-  claim every advice in fleet {
-    result.count_of(advice) == if @asks_for(advice) { fleet.count_of(advice) } else { 0 }
-  }
 
   fleet.filter(advice => @matches(advice))
 }
 
-// The moves have been made by now, so a selection can't change them.
+// The same machines, with their moves. Those have been made by now, so a selection can't change
+// them.
 pub fn Filter.select_plans(self, plans: [Plan]) -> List<Plan> {
   claim result == plans.filter(plan => @asks_for(plan.advice))
 

@@ -9,7 +9,7 @@ const idle = Brush.between(:days_120, :not_in_log)
 fn selected(filter: Filter) -> Text {
   machines = example_office(time.Date { year: 2027, month: 1, day: 8 })
   fleet = machines.map(machine => advise(machine, 90, Prices {}))
-  filter.select(fleet).map(advice => advice.machine.name).join(" ")
+  filter.select_advice(fleet).map(advice => advice.machine.name).join(" ")
 }
 
 expect selected(Filter {}) == "SAL-01 SAL-02 DES-01 DES-02 ENG-01 FIN-01 FIN-02"

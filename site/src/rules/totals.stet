@@ -9,7 +9,7 @@ import ./steps { Action, Step, saved_by }
 // Any group of steps, such as those for one product or on one day.
 pub data Bill { steps: List<Step> }
 
-pub fn Bill.of(fleet: [Advice]) -> Bill {
+pub fn Bill.before_moves(fleet: [Advice]) -> Bill {
   claim result.steps == fleet.flat_map(advice => advice.steps)
   claim result.current_cost() == fleet.sum(advice => advice.current_cost())
   claim result.advised_cost() == fleet.sum(advice => advice.advised_cost())
@@ -17,7 +17,7 @@ pub fn Bill.of(fleet: [Advice]) -> Bill {
   Bill { steps: fleet.flat_map(advice => advice.steps) }
 }
 
-pub fn Bill.planned(plans: [Plan]) -> Bill {
+pub fn Bill.after_moves(plans: [Plan]) -> Bill {
   claim result.steps == plans.flat_map(plan => plan.steps)
 
   // The dates may differ, but the bills are those of the same machines without moves.
@@ -36,7 +36,14 @@ pub fn Bill.saving(self) -> Int {
   @steps.sum(step => step.saving())
 }
 
-pub fn Bill.seats(self, action: Action) -> Int { @steps.count(step => step.action == action) }
+// These count the seats that each of the two costs pays for, so moves change neither.
+pub fn Bill.current_seats(self) -> Int {
+  @steps.count(step => step.action is :renew | :cancel | :stop_paying)
+}
+
+pub fn Bill.advised_seats(self) -> Int {
+  @steps.count(step => step.action is :renew | :buy | :start_paying)
+}
 
 pub fn Bill.for_product(self, product: Product) -> Bill {
   Bill { steps: @steps.filter(step => step.product == product) }

@@ -18,10 +18,25 @@ test "savings are totaled by day, and a day on which a bundle is bought may cost
 
 test "a product's bill has only its own seats" {
   reel = bill.for_product(:reel)
-  expect (reel.seats(:renew), reel.seats(:cancel), reel.seats(:buy)) == (1, 1, 0)
+  expect reel.steps.map(step => step.action) == [:renew, :cancel]
+  expect (reel.current_seats(), reel.advised_seats()) == (2, 1)
 }
 
-test "no machines have no renewals" { expect Bill.of([]).by_day() == [] }
+test "a seat that moves is counted as the cancellation or the purchase would have been" {
+  seat = Step { action: :renew, product: :reel, day: 40, price: 320 }
+  given = Bill {
+    steps: [Step { ..seat, action: :move_to("B") }, Step { ..seat, action: :stop_paying }],
+  }
+
+  received = Bill {
+    steps: [Step { ..seat, action: :move_from("A") }, Step { ..seat, action: :start_paying }],
+  }
+
+  expect (given.current_seats(), given.advised_seats()) == (1, 0)
+  expect (received.current_seats(), received.advised_seats()) == (0, 1)
+}
+
+test "no machines have no renewals" { expect Bill.before_moves([]).by_day() == [] }
 
 test "a payment that starts cancels out one that stops, but only for the same product" {
   changes = Bill {

@@ -14,7 +14,7 @@ pub fn usage_by_app(fleet: [Advice], filter: Filter) -> List<AppUsage> {
   var one_app = copy filter
   App.all.map(app => {
     one_app.apps = [app]
-    holders = one_app.select(fleet)
+    holders = one_app.select_advice(fleet)
     used = holders.count(advice => advice.used.has(app))
     unknown = holders.count(advice => advice.verdict == :unknown)
     AppUsage { app, used, idle: holders.size - used - unknown, unknown }
@@ -27,7 +27,7 @@ pub data AgeCount { key age: Age, installs: Int }
 pub fn installs_by_age(fleet: [Advice], filter: Filter) -> List<AgeCount> {
   unbrushed = Filter { ..filter, brush: none }
   var counts = Age.all.map(age => AgeCount { age, installs: 0 })
-  for advice in unbrushed.select(fleet) {
+  for advice in unbrushed.select_advice(fleet) {
     if advice.verdict == :unknown { continue }
     for install in advice.machine.installs {
       if unbrushed.matches_install(install) { counts[Int(age_of(install.last_use))].installs += 1 }
@@ -42,7 +42,7 @@ pub data Combination { apps: List<App>, machines: Int }
 // The most common comes first, and then the one with fewer applications.
 pub fn combinations(fleet: [Advice], filter: Filter) -> List<Combination> {
   var counts = Map<List<App>, Int>()
-  selected = Filter { ..filter, combination: none }.select(fleet)
+  selected = Filter { ..filter, combination: none }.select_advice(fleet)
   for advice in selected {
     if advice.verdict != :unknown { counts.get_or_insert(advice.used, 0) += 1 }
   }

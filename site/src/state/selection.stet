@@ -9,10 +9,10 @@ import ./office
 
 pub var filter = Filter {}
 
-pub live advice = @filter.select(office.advice)
-pub live bill = Bill.of(@advice)
-pub live plans = @filter.select_plans(office.plans)
-pub live planned_bill = Bill.planned(@plans)
+// These have no moves, since a move changes no yearly figure. That keeps the switch quick, as it
+// redraws only the renewals and a sheet's steps, which take their moves from `office.plans`.
+pub live advice = @filter.select_advice(office.advice)
+pub live bill = Bill.before_moves(@advice)
 
 // Another office may not have the department that was chosen, so it starts with nothing selected.
 task clear_for_new_office {

@@ -38,12 +38,14 @@ view DepartmentRow(department: Department) {
         <i class="swatch {advice.verdict.name}" class.left-out={not @filter.matches(advice)}></i>
       }
     </span>
-    <span class="figure">{dollars(Bill.of(@filter.select(@members)).saving())}</span>
+    <span class="figure">
+      {dollars(Bill.before_moves(@filter.select_advice(@members)).saving())}
+    </span>
   </button>
 }
 
 view VerdictLegend() {
-  live fleet = Filter { ..selection.filter, verdicts: [] }.select(office.advice)
+  live fleet = Filter { ..selection.filter, verdicts: [] }.select_advice(office.advice)
 
   <div class="legend" role="group" aria-label="Advice">
     for verdict in Verdict.all {

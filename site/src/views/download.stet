@@ -4,7 +4,6 @@ import csv
 import icons { Icon }
 import ../rules/plan { Plan }
 import ../state/office
-import ../state/selection
 import ./words { move_condition }
 
 const headings: List<Text> = [
@@ -12,13 +11,13 @@ const headings: List<Text> = [
   "Only after",
 ]
 
-pub view DownloadButton() {
-  live has_changes = selection.bill.steps.any(step => step.action != :renew)
+pub view DownloadButton(plans: List<Plan>) {
+  live has_changes = plans.any(plan => plan.steps.any(step => step.action != :renew))
 
   <button
     class="primary"
     disabled={not @has_changes}
-    on.click={Files.download(File([plan_csv(selection.plans)], file_name()))}
+    on.click={Files.download(File([plan_csv(plans)], file_name(plans.size)))}
   >
     <Icon name={icons.download}/>
     "Download the plan"
@@ -26,14 +25,12 @@ pub view DownloadButton() {
 }
 
 // The name keeps a trial, or a part of the plan, from passing for the real one.
-fn file_name() -> Text {
+fn file_name(selected: Int) -> Text {
   var name = "seat-plan-{office.today}-{office.period.days}-days"
   if office.minimum != :any_saving { name.add("-minimum-{office.minimum.dollars}") }
   if not office.prices.quotes.is_empty() { name.add("-quotes") }
   if not office.moves_seats { name.add("-no-moves") }
-  if selection.advice.size < office.advice.size {
-    name.add("-{selection.advice.size}-of-{office.advice.size}")
-  }
+  if selected < office.advice.size { name.add("-{selected}-of-{office.advice.size}") }
 
   "{name}.csv"
 }

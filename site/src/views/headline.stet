@@ -27,7 +27,7 @@ pub view Headline() {
         <div><dt>"As recommended"</dt><dd>{dollars(selection.bill.advised_cost())}</dd></div>
         <div>
           <dt>"Left on {@unknown.size.with_noun("unknown machine", "unknown machines")}"</dt>
-          <dd>{dollars(Bill.of(@unknown).current_cost())}</dd>
+          <dd>{dollars(Bill.before_moves(@unknown).current_cost())}</dd>
         </div>
       </dl>
       if not office.prices.quotes.is_empty() {
@@ -64,14 +64,14 @@ view PeriodPicker() {
     <p id="period-label">"Keep whatever was launched in the last…"</p>
     <div id="periods" class="options" role="group" aria-labelledby="period-label">
       for period in Period.all {
-        selected = selection.filter.select(office.advice_by_period[Int(period)])
+        selected = selection.filter.select_advice(office.advice_by_period[Int(period)])
         <button
           class="plain"
           aria-pressed={period == office.period}
           on.click={office.choose_period(period)}
         >
           <b>"{period.days} days"</b>
-          <small>{dollars(Bill.of(selected).saving())}</small>
+          <small>{dollars(Bill.before_moves(selected).saving())}</small>
         </button>
       }
     </div>

@@ -9,8 +9,11 @@ import ./launch_log { LaunchLog }
 import ./saving { Saving }
 import ./words { app_names, days_ago, dollars, move_condition, outcome, product_names }
 
-pub view MachineSheet(advice: Advice, steps: List<Step>, on.close) {
+pub view MachineSheet(advice: Advice, on.close) {
   live machine = advice.machine
+
+  // The advice's own steps have no moves.
+  live plan = office.plans.first_where(it => it.advice.machine == @machine)
 
   <dialog.Sheet side={:right} class="machine" aria-label={@machine.name} on.close={on.close()}>
     <header>
@@ -39,7 +42,7 @@ pub view MachineSheet(advice: Advice, steps: List<Step>, on.close) {
     <div>
       <h3>"What to do, and what it saves"</h3>
       if advice.unreported_days() is some(days) { <LateReport days={days}/> }
-      <Steps steps={steps} workstation={@machine.name}/>
+      if @plan is some(plan) { <Steps steps={plan.steps} workstation={@machine.name}/> }
     </div>
   </dialog.Sheet>
 }

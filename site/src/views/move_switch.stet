@@ -1,9 +1,9 @@
 // Whether spare seats may move, and what the moves to the selected machines come to.
+import ../rules/steps { Step }
 import ../state/office
-import ../state/selection
 import ./words { dollars }
 
-pub view MoveSwitch() {
+pub view MoveSwitch(received: List<Step>) {
   <div class="move-switch">
     <label>
       <input
@@ -14,19 +14,17 @@ pub view MoveSwitch() {
       />
       "Move spare seats"
     </label>
-    if office.moves_seats { <MovesWorth/> }
+    if office.moves_seats { <MovesWorth received={received}/> }
   </div>
 }
 
-view MovesWorth() {
-  live received = selection.planned_bill.received()
-
+view MovesWorth(received: List<Step>) {
   <p id="moves-worth" class="muted">
-    if @received.is_empty() {
+    if received.is_empty() {
       "Moves replace no purchases."
     } else {
-      purchases = @received.size.with_noun("purchase", "purchases")
-      "Moves replace {purchases} and put off {dollars(@received.sum(step => Int(step.price)))}."
+      purchases = received.size.with_noun("purchase", "purchases")
+      "Moves replace {purchases} and put off {dollars(received.sum(step => Int(step.price)))}."
     }
   </p>
 }

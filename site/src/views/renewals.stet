@@ -5,7 +5,7 @@ import time
 import extra/data_table
 import ../rules/catalog { Product }
 import ../rules/steps { Step }
-import ../rules/totals { Renewal, moves_of }
+import ../rules/totals { Bill, Renewal, moves_of }
 import ../state/office
 import ../state/selection
 import ./download { DownloadButton }
@@ -31,16 +31,19 @@ data Row {
 Row is fields.Fields
 
 pub view Renewals() {
-  live renewals = selection.planned_bill.by_day()
-  live moves = moves_of(selection.plans)
+  // Moves change the dates, so all of this panel works from the selected machines' plans.
+  live plans = selection.filter.select_plans(office.plans)
+  live bill = Bill.after_moves(@plans)
+  live renewals = @bill.by_day()
+  live moves = moves_of(@plans)
 
   <Panel
     id="renewals"
     title="Savings by renewal date"
     hint="A paid seat saves nothing until it renews. A new one is bought on the day it's first needed, so one date may cost more. If a spare seat moves there instead, the payment waits for that seat's renewal."
   >
-    view button() { <DownloadButton/> }
-    <MoveSwitch/>
+    view button() { <DownloadButton plans={@plans}/> }
+    <MoveSwitch received={@bill.received()}/>
     if not @renewals.is_empty() { <SavingsChart renewals={@renewals}/> }
     <RenewalTable rows={@renewals.map(renewal => row_for(renewal, @moves))}/>
   </Panel>

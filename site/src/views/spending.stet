@@ -47,8 +47,6 @@ view QuotesButton() {
 }
 
 view ProductRow(product: Product, bill: Bill, most: Int) {
-  live renewed = bill.seats(:renew)
-
   <div id="spending-{product.name}" class="line" class.muted={bill.steps.is_empty()}>
     <span>
       <b>{product.label}</b> " "
@@ -64,7 +62,7 @@ view ProductRow(product: Product, bill: Bill, most: Int) {
       </span>
     </span>
     <Change from={dollars(bill.current_cost())} to={dollars(bill.advised_cost())}/>
-    <Change from="{@renewed + bill.seats(:cancel)}" to="{@renewed + bill.seats(:buy)}"/>
+    <Change from="{bill.current_seats()}" to="{bill.advised_seats()}"/>
   </div>
 }
 

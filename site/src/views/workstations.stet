@@ -28,7 +28,7 @@ Row is fields.Fields
 pub view Workstations() {
   var query = Query { page_size: 10 }
   var opened: Machine? = none
-  live opened_plan = selection.plans.first_where(plan => @opened == plan.advice.machine)
+  live opened_advice = selection.advice.first_where(advice => @opened == advice.machine)
   live rows = selection.advice.map(row_for)
   live columns = [
     data_table.column("name", "Workstation", cell_class: "wrap", also_shows: ["owner"]),
@@ -56,7 +56,7 @@ pub view Workstations() {
 
   // A change in another tab can take the open machine away, and its sheet mustn't come back later.
   task forget_missing_machine {
-    run while @opened_plan is none
+    run while @opened_advice is none
 
     @opened = none
   }
@@ -88,8 +88,8 @@ pub view Workstations() {
       }
     </DataTable>
   </Panel>
-  if @opened_plan is some(plan) {
-    <MachineSheet advice={plan.advice} steps={plan.steps} on.close={@opened = none}/>
+  if @opened_advice is some(advice) {
+    <MachineSheet advice={advice} on.close={@opened = none}/>
   }
 }
 
