@@ -87,6 +87,19 @@ test "applying a quote keeps one that this tab hasn't heard of yet" {
   expect tab.texts(css("#spending-reel small")) == ["$400"]
 }
 
+test "going back to list prices ignores what's typed, and keeps a quote that this tab hasn't heard of" {
+  tab = open_example()
+  apply_quote(tab, "Gantry", "300")
+  open_quotes(tab)
+  type_quote(tab, "Quill", "75")
+  type_quote(tab, "Reel", "ten")
+  settings = tab.stored(:local, "settings") else panic("nothing was saved")
+  tab.store(:local, "settings", settings.replace("]]", `],["reel",400]]`), is_heard: false)
+  tab.click("Use list prices")
+  expect tab.texts(css("#spending-quill small, #spending-gantry small, #spending-reel small"))
+    == ["$90", "$240", "$400"]
+}
+
 test "a mistake still stops the form after another tab has saved a quote" {
   first = open_example()
   second = open_tab("/")

@@ -1,6 +1,6 @@
 // A price as someone types it, or pastes it from a vendor's offer.
 import unicode
-import ./catalog { Price }
+import ./catalog { Price, Product }
 
 pub data Quote { price: Price }
 
@@ -18,9 +18,26 @@ pub Quote is Shown, FromText {
   }
 }
 
+// What a product is to cost, where none stands for its list price.
+pub data QuoteEntry { product: Product, quote: Quote? }
+
+// One field of the form. It keeps its text, since a quote couldn't tell a mistake from a blank.
+pub data QuoteField { text: Text, saved: Quote? }
+
+pub fn QuoteField.new(saved: Quote?) -> QuoteField {
+  QuoteField { text: if saved is some(quote) { "{quote}" } else { "" }, saved }
+}
+
 // A blank isn't one, since it stands for the list price.
-pub fn is_mistake(text: Str) -> Bool {
-  not unicode.trim(text).is_empty() and Quote.read(text) is none
+pub fn QuoteField.is_mistake(self) -> Bool {
+  not unicode.trim(@text).is_empty() and Quote.read(@text) is none
+}
+
+// If another tab saves a new quote, the field shows it, unless it has been edited.
+pub fn QuoteField.follow(edit self, saved: Quote?) {
+  if saved == @saved { return }
+  is_edited = @is_mistake() or Quote.read(@text) != @saved
+  if is_edited { @saved = saved } else { self = QuoteField(saved) }
 }
 
 // A keyboard may type another script's digits, and right-to-left text has invisible marks in it.

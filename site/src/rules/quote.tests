@@ -34,3 +34,12 @@ test "what's only like a price is refused" {
   )
   expect Quote.read(text) is none
 }
+
+test "a field takes another tab's quote only if it shows what was saved" {
+  (typed, shown) = each(("75", "60"), ("$75.00", "60"), ("80", "80"), ("", ""), ("12.50", "12.50"))
+  var field = QuoteField { text: typed, saved: Quote { price: 75 } }
+  field.follow(Quote { price: 75 })
+  expect field.text == typed
+  field.follow(Quote { price: 60 })
+  expect field == QuoteField { text: shown, saved: Quote { price: 60 } }
+}

@@ -6,9 +6,10 @@ import time
 import ../offices/example { example_office }
 import ../offices/invent { invent_office }
 import ../rules/advice { MinimumSaving, advise }
-import ../rules/catalog { Price, Prices, Product }
+import ../rules/catalog { Prices, Product }
 import ../rules/machine { DaysAgo }
 import ../rules/moves { with_moves, without_moves }
+import ../rules/quote { Quote, QuoteEntry }
 
 pub table Period | days: DaysAgo {
   month          | 30
@@ -69,15 +70,18 @@ pub fn choose_period(choice: Period) { @settings.change(it => it.period = choice
 pub fn choose_minimum(choice: Minimum) { @settings.change(it => it.minimum = choice) }
 pub fn allow_moves(is_allowed: Bool) { @settings.change(it => it.moves_seats = is_allowed) }
 
-// Only these products change, since another tab may have saved quotes for others. One that has none
-// goes back to its list price.
-pub fn change_quotes(changes: Map<Product, Price?>) {
+pub fn saved_quote(product: Product) -> Quote? {
+  @prices.quotes.get(product).map(price => Quote { price })
+}
+
+// Only these products change, since another tab may have saved quotes for others.
+pub fn change_quotes(entries: [QuoteEntry]) {
   @settings.change(it => {
-    for product, quote in changes {
-      if quote is some(price) {
-        it.prices.quotes[product] = price
+    for entry in entries {
+      if entry.quote is some(quote) {
+        it.prices.quotes[entry.product] = quote.price
       } else {
-        it.prices.quotes.swap_remove(product)
+        it.prices.quotes.swap_remove(entry.product)
       }
     }
   })

@@ -2,8 +2,8 @@
 import fields
 import extra/data_table
 import widgets/dialog
-import ../rules/catalog { Prices, Product }
-import ../rules/quote { Quote, is_mistake }
+import ../rules/catalog { Product }
+import ../rules/quote { QuoteEntry, QuoteField }
 import ../state/office
 import ./words { app_names, dollars }
 
@@ -13,34 +13,24 @@ Row is fields.Fields
 const rows = Product.all.map(product => Row { product, list_price: product.list_price })
 
 pub view QuotesDialog(on.close) {
-  // These are the fields' texts, since a quote couldn't tell a mistake from a blank.
-  var texts = Product.all.map(product => text_in(office.prices, product))
+  var quote_fields = Map.of(Product.all, it => (it, QuoteField(office.saved_quote(it))))
 
-  // The saved prices that the fields were last filled from.
-  var unedited = office.prices
-  live edited = Product.all.filter(it => is_edit(@texts[Int(it)], quote_in(@unedited, it)))
-
-  // If another tab saves a quote, it shows here too, unless its field has been edited.
   task follow_saved_quotes {
     restart on office.prices
 
-    for product in Product.all.filter(it => not @edited.has(it)) {
-      if quote_in(office.prices, product) != quote_in(@unedited, product) {
-        @texts[Int(product)] = text_in(office.prices, product)
-      }
-    }
-
-    @unedited = office.prices
+    for product in Product.all { @quote_fields[product].follow(office.saved_quote(product)) }
   }
 
-  fn apply(entries: List<Quote?>) {
-    office.change_quotes(Map.of(@edited, product => (product, entries[Int(product)]?.price)))
+  fn apply(entries: List<QuoteEntry>) {
+    office.change_quotes(entries.filter(it => it.quote != @quote_fields[it.product].saved))
     on.close()
   }
 
+  // This drops just the quotes that this tab has heard of, whatever has been typed.
   fn use_list_prices() {
-    @texts.fill("")
-    apply(List.filled(Product.all.size, none))
+    quoted = office.prices.quotes.keys()
+    office.change_quotes(quoted.map(product => QuoteEntry { product, quote: none }))
+    on.close()
   }
 
   <dialog.AlertDialog class="quotes" aria-label="Renewal quotes" on.close={on.close()}>
@@ -48,9 +38,9 @@ pub view QuotesDialog(on.close) {
     <p class="muted">
       "Enter a yearly price for one seat, in whole dollars, from 1 to 9,999. A blank keeps the list price."
     </p>
-    // Passing `form` puts a refusal beside its field.
+    // `form` reads the entries. If one is a mistake, it puts a refusal there and calls nothing.
     <form on.submit={apply(form)}>
-      <QuoteTable texts={edit @texts}/>
+      <QuoteTable quote_fields={edit @quote_fields}/>
       <footer>
         <button
           type="button"
@@ -67,7 +57,7 @@ pub view QuotesDialog(on.close) {
   </dialog.AlertDialog>
 }
 
-view QuoteTable(edit texts: List<Text>) {
+view QuoteTable(edit quote_fields: Map<Product, QuoteField>) {
   live columns = [
     data_table.column("product", "Product", sortable: false),
     data_table.column("list_price", "List price", sortable: false),
@@ -80,25 +70,20 @@ view QuoteTable(edit texts: List<Text>) {
       match field {
         "product" => <span data-tip={app_names(row.product.apps())}>{row.product.label}</span>
         "list_price" => "{dollars(row.list_price)}"
-        else => <input
-          name="entries[{Int(row.product)}]"
-          inputmode="numeric"
-          autocomplete="off"
-          aria-label="Quote for {row.product.label}"
-          class.mistake={is_mistake(@texts[Int(row.product)])}
-          value={edit @texts[Int(row.product)]}
-        />
+        else => <QuoteInput product={row.product} field={edit @quote_fields[row.product]}/>
       }
     }
   </data_table.Table>
 }
 
-fn quote_in(prices: Prices, product: Product) -> Quote? {
-  prices.quotes.get(product).map(price => Quote { price })
+view QuoteInput(product: Product, edit field: QuoteField) {
+  <input type="hidden" name="entries[{Int(product)}].product" value={product.name}/>
+  <input
+    name="entries[{Int(product)}].quote"
+    inputmode="numeric"
+    autocomplete="off"
+    aria-label="Quote for {product.label}"
+    class.mistake={@field.is_mistake()}
+    value={edit @field.text}
+  />
 }
-
-fn text_in(prices: Prices, product: Product) -> Text {
-  if quote_in(prices, product) is some(quote) { "{quote}" } else { "" }
-}
-
-fn is_edit(text: Str, saved: Quote?) -> Bool { is_mistake(text) or Quote.read(text) != saved }
