@@ -1,9 +1,31 @@
-// Counts installs against their use, for the charts. Each chart follows every filter but its own,
-// so that what hasn't been chosen stays on show.
-import ./advice { Advice }
+// Says whether an install is in use, and counts installs for the charts. Each chart follows every
+// filter but its own, so that what hasn't been chosen stays on show.
+import ./advice { Advice, MinimumSaving, advise }
 import ./age { Age, age_of }
-import ./catalog { App }
+import ./catalog { App, Prices }
 import ./filter { Filter }
+import ./machine { DaysAgo, Machine }
+
+pub type InstallState = used | idle | unknown
+
+// Every view that marks a machine's install asks this, so the marks agree with its advice.
+pub fn install_state(advice: Advice, app: App) -> InstallState {
+  if advice.verdict == :unknown { return :unknown }
+  if advice.used.has(app) { :used } else { :idle }
+}
+
+// The state is what the machine's own reports say, so nothing is called idle on a silent machine.
+pub proof fn install_state_follows_launches(
+  machine: Machine,
+  app: App,
+  period: DaysAgo,
+  prices: Prices,
+  minimum: MinimumSaving,
+) {
+  spec state = install_state(advise(machine, period, prices, minimum: minimum), app)
+  claim (state == :unknown) == (machine.last_report > 14)
+  claim (state == :used) == (machine.last_report <= 14 and machine.launched(app, period))
+}
 
 // These count the machines that have the application installed.
 pub data AppUsage { key app: App, used: Int, idle: Int, unknown: Int }
@@ -14,10 +36,13 @@ pub fn usage_by_app(fleet: [Advice], filter: Filter) -> List<AppUsage> {
   var one_app = copy filter
   App.all.map(app => {
     one_app.apps = [app]
-    holders = one_app.select_advice(fleet)
-    used = holders.count(advice => advice.used.has(app))
-    unknown = holders.count(advice => advice.verdict == :unknown)
-    AppUsage { app, used, idle: holders.size - used - unknown, unknown }
+    states = one_app.select_advice(fleet).map(advice => install_state(advice, app))
+    AppUsage {
+      app,
+      used: states.count(it => it == :used),
+      idle: states.count(it => it == :idle),
+      unknown: states.count(it => it == :unknown),
+    }
   })
 }
 

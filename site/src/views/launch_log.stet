@@ -1,26 +1,29 @@
 // A year of one machine's launches, with a tick for each day of use and today at the right.
 import ../offices/invent { days_logged }
-import ../rules/machine { Install, Machine }
+import ../rules/advice { Advice }
+import ../rules/machine { DaysAgo, Install }
+import ../rules/usage { InstallState, install_state }
 import ../state/office
 import ./app_icon { AppIcon }
 import ./words { days_ago }
 
-pub view LaunchLog(machine: Machine) {
+pub view LaunchLog(advice: Advice) {
   <ul id="launches">
-    for install in machine.installs key install.app {
+    for install in advice.machine.installs key install.app {
+      state = install_state(advice, install.app)
       <li>
         <AppIcon app={install.app}/>
         <b>{install.app.label}</b>
-        <Strip install={install} machine={machine}/>
-        <span class="figure">{last_use_text(install, machine)}</span>
+        <Strip install={install} state={state} last_report={advice.machine.last_report}/>
+        <span class="figure">{last_use_text(install, state)}</span>
       </li>
     }
   </ul>
   <div class="legend axis"><span>"A year ago"</span><span>"Today"</span></div>
 }
 
-view Strip(install: Install, machine: Machine) {
-  live shaded = if machine.is_reporting() { office.period.days + 1 } else { machine.last_report }
+view Strip(install: Install, state: InstallState, last_report: DaysAgo) {
+  live shaded = if state == :unknown { last_report } else { office.period.days + 1 }
 
   <svg
     viewBox="{-days_logged} 0 {days_logged + 1} 10"
@@ -30,23 +33,18 @@ view Strip(install: Install, machine: Machine) {
   >
     <rect
       class="shade"
-      class.unknown={not machine.is_reporting()}
+      class.unknown={state == :unknown}
       x={1 - @shaded}
       width={@shaded}
       height="10"
     />
     for at, day in install.launches key at {
-      <rect class="tick {tone(install, machine)}" x={-day} y="2" width="1" height="6"/>
+      <rect class="tick {state.name}" x={-day} y="2" width="1" height="6"/>
     }
   </svg>
 }
 
-fn tone(install: Install, machine: Machine) -> Literal {
-  if not machine.is_reporting() { return "unknown" }
-  if install.was_used_within(office.period.days) { "used" } else { "idle" }
-}
-
-fn last_use_text(install: Install, machine: Machine) -> Text {
-  if not machine.is_reporting() { return "unknown" }
+fn last_use_text(install: Install, state: InstallState) -> Text {
+  if state == :unknown { return "unknown" }
   install.last_use.map(days => days_ago(days)) else "never"
 }

@@ -37,7 +37,7 @@ pub view MachineSheet(advice: Advice, on.close) {
           }
         </small>
       </h3>
-      <LaunchLog machine={@machine}/>
+      <LaunchLog advice={advice}/>
     </div>
     <div>
       <h3>"What to do, and what it saves"</h3>

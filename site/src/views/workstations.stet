@@ -4,6 +4,7 @@ import extra/data_table { DataTable, Query }
 import ../rules/advice { Advice, Verdict }
 import ../rules/catalog { App }
 import ../rules/machine { Machine }
+import ../rules/usage { InstallState, install_state }
 import ../state/selection
 import ./app_icon { AppIcon }
 import ./machine_sheet { MachineSheet }
@@ -11,12 +12,13 @@ import ./panel { Panel }
 import ./saving { Saving }
 import ./words { product_names }
 
+data AppState { key app: App, state: InstallState }
+
 data Row {
   name: Text,
   owner: Text,
   department: Text,
-  installed: List<App>,
-  used: List<App>,
+  installed: List<AppState>,
   verdict: Verdict,
   held: Text,
   cover: Text,
@@ -102,21 +104,10 @@ view Name(row: Row, on.open) {
 
 view Installed(row: Row) {
   <span class="installed">
-    for app in row.installed {
-      state: Literal = if row.verdict == :unknown {
-        "unknown"
-      } else if row.used.has(app) {
-        "used"
-      } else {
-        "idle"
-      }
-      <span
-        class={state}
-        role="img"
-        aria-label="{app.label}: {state}"
-        data-tip="{app.label}: {state}"
-      >
-        <AppIcon app={app}/>
+    for install in row.installed {
+      label = "{install.app.label}: {install.state.name}"
+      <span class={install.state.name} role="img" aria-label={label} data-tip={label}>
+        <AppIcon app={install.app}/>
       </span>
     }
   </span>
@@ -128,8 +119,10 @@ fn row_for(advice: Advice) -> Row {
     name: machine.name,
     owner: machine.owner,
     department: machine.department.label,
-    installed: machine.installs.map(install => install.app),
-    used: advice.used,
+    installed: machine.installs.map(it => AppState {
+      app: it.app,
+      state: install_state(advice, it.app),
+    }),
     verdict: advice.verdict,
     held: product_names(machine.products()),
     cover: if advice.verdict == :unknown {
