@@ -10,12 +10,13 @@ import ./steps {
   saves_only_at_renewal, seats_decided, steps_to,
 }
 
-pub table Verdict | label: Str   | meaning: Str {
-  trim            | "Trim"       | "It has seats that it doesn't need."
-  switch          | "Switch"     | "Other licenses would cover its use for less."
-  unlicensed      | "Unlicensed" | "It uses an application that it has no seat for."
-  keep            | "Keep"       | "It already has the cheapest cover."
-  unknown         | "Unknown"    | "It has stopped reporting, so its seats are left as they are."
+// The claims on `advise` say what each of these means.
+pub table Verdict | label: Str {
+  trim            | "Trim"
+  switch          | "Switch"
+  unlicensed      | "Unlicensed"
+  keep            | "Keep"
+  unknown         | "Unknown"
 }
 
 // The smallest yearly saving that's worth a change to one machine. At 0, any saving is.

@@ -3,10 +3,10 @@ import ../rules/advice { Verdict }
 import ../rules/filter { Filter }
 import ../rules/machine { Department }
 import ../rules/totals { Bill }
-import ../state/office { Minimum }
+import ../state/office
 import ../state/selection
 import ./panel { Panel }
-import ./words { dollars }
+import ./words { dollars, meaning }
 
 pub view Departments() {
   <Panel
@@ -51,7 +51,7 @@ view VerdictLegend() {
     for verdict in Verdict.all {
       <button
         class="plain"
-        data-tip={meaning(verdict, office.minimum)}
+        data-tip={meaning(verdict, office.minimum.dollars)}
         aria-pressed={selection.filter.verdicts.has(verdict)}
         on.click={selection.toggle_verdict(verdict)}
       >
@@ -61,9 +61,4 @@ view VerdictLegend() {
       </button>
     }
   </div>
-}
-
-fn meaning(verdict: Verdict, minimum: Minimum) -> Text {
-  if verdict != :keep or minimum == :any_saving { return verdict.meaning }
-  "It has the cheapest cover, or a change would save less than {minimum.label} a year."
 }

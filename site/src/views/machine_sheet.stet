@@ -7,7 +7,7 @@ import ../rules/steps { Step }
 import ../state/office
 import ./launch_log { LaunchLog }
 import ./saving { Saving }
-import ./words { app_names, days_ago, dollars, move_condition, outcome, product_names }
+import ./words { app_names, days_ago, dollars, move_condition, outcome, product_names, reason }
 
 pub view MachineSheet(advice: Advice, on.close) {
   live machine = advice.machine
@@ -63,11 +63,6 @@ view Recommendation(advice: Advice) {
       }
     </dl>
   </div>
-}
-
-fn reason(advice: Advice) -> Text {
-  if advice.passed_up() == 0 { return advice.verdict.meaning }
-  "A change would save only {dollars(advice.passed_up())} a year."
 }
 
 view LateReport(days: Int) {

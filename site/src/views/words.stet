@@ -1,4 +1,5 @@
-// How names, days and sums of money are worded, wherever they appear.
+// How names, days, sums of money and advice are worded, wherever they appear.
+import ../rules/advice { Advice, MinimumSaving, Verdict }
 import ../rules/catalog { App, Product }
 import ../rules/steps { Step }
 
@@ -33,6 +34,25 @@ pub fn days_ago(days: Int) -> Text {
 pub fn outcome(saving: Int) -> Text {
   if saving == 0 { return "saves nothing" }
   if saving > 0 { "saves {dollars(saving)} a year" } else { "costs {dollars(-saving)} more a year" }
+}
+
+// What's true of every machine that has that verdict under that minimum.
+pub fn meaning(verdict: Verdict, minimum: MinimumSaving) -> Text {
+  match verdict {
+    :trim => "It has seats that it doesn't need."
+    :switch => "Other licenses would cover its use for less."
+    :unlicensed => "It uses an application that it has no seat for."
+    :keep if minimum == 0 => "It already has the cheapest cover."
+    :keep =>
+      "It has the cheapest cover, or a change would save less than {dollars(minimum)} a year."
+    :unknown => "It has stopped reporting, so its seats are left as they are."
+  }
+}
+
+// Why one machine has its verdict. If it passes nothing up, the minimum made no difference to it.
+pub fn reason(advice: Advice) -> Text {
+  if advice.passed_up() == 0 { return meaning(advice.verdict, 0) }
+  "A change would save only {dollars(advice.passed_up())} a year."
 }
 
 expect outcome(-150) == "costs $150 more a year"
