@@ -1,9 +1,41 @@
 // The page as a whole. Each view has its own tests, and saved_settings.tests and two_tabs.tests
 // have those of what the browser keeps.
-import test_tabs { css, open_tab }
-import ./helpers { choose, choose_period, headline, open_example, open_quotes, type_quote }
+import test_tabs { css, open_blank_tab, open_tab, wait }
+import ./helpers {
+  choose, choose_period, download, headline, open_example, open_quotes, status, type_quote,
+}
 
 with test_tabs
+
+test "README.md's example runs as it says, on any day" {
+  set_time_limit(120s)
+
+  // The clock starts on March 1, 2027. The others are December 31 and a leap day.
+  (days_later, third, fifth, seventh) = each(
+    (0, "2027-06", "2027-08", "2027-10"),
+    (305, "2028-03", "2028-05", "2028-07"),
+    (365, "2028-05", "2028-07", "2028-09"),
+  )
+  tab = open_blank_tab()
+  wait(24h * days_later)
+  tab.visit("/")
+  tab.click("Small example")
+  expect headline(tab) == "Stop paying $1,040 a year"
+  choose(tab, "Finance")
+  expect status(tab) == "2 of 7 workstations · saves $260 a year"
+  tab.click("FIN-02")
+  expect tab.is_visible("Trim: saves $240 a year.")
+  expect tab.texts(css("#launches li")).last() == "Gantry 91 days ago"
+  tab.click("Close")
+  expect download(tab).rows
+      .map(it => "{it.date} {it.action} {it.product} {it.workstation} {it.saving}")
+    == [
+      "{third}-01 Buy Office Suite FIN-01 -180",
+      "{third}-01 Cancel Quill FIN-01 90",
+      "{fifth}-01 Cancel Tally FIN-01 110",
+      "{seventh}-01 Cancel Gantry FIN-02 240",
+    ]
+}
 
 test "the full office is the same after a look at the example, until another is invented" {
   tab = open_tab("/")
